@@ -1,0 +1,27 @@
+# Notes
+
+## Open questions
+- **How much does the old engine get wrong?** The spec says that it merges margins two at a time
+  and mishandles mixed signs. Here that is its only fault. It does carry a merged margin through
+  parents and empty blocks, but as one number, so it goes wrong where those bring three or more
+  margins of mixed signs together. An engine that ignored nesting would differ on nearly every page.
+- **Can negative margins turn a block inside out?** The spec is silent. As in CSS 2.1, they can't: a
+  block is at least as tall as its own borders and padding. Where that holds a block's bottom edge
+  down, the edge is lower than the merged gap alone would put it, and what follows starts from there.
+
+## Rules that must always hold
+1. A merged gap is the group's largest positive margin plus its most negative one, with zero
+   standing in for either if it's absent.
+2. Margins never merge through padding, a border or text.
+3. Margins with none of those between them always merge, even through empty blocks and between
+   parents and children.
+4. Every pruned example still makes the two versions disagree.
+5. Every generated page on which the versions disagree is pruned and reported, and no other is.
+6. No block is shorter than its own borders and padding.
+
+## Other rules
+- An empty block sits where CSS 2.1 puts it: at its parent's top if their top margins merge, and
+  otherwise where it would be if it had a bottom border.
+- The page's top is at 0, and is a barrier. Negative margins can put a block above it.
+- The versions disagree if any block's top or bottom edge differs. The space below the last block
+  isn't compared.
