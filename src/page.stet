@@ -3,6 +3,8 @@
 // The top or the bottom of a block, from the outside in.
 pub data Side { margin: i32 = 0, border: u32 = 0, padding: u32 = 0 }
 
+pub fn Side.barrier(self) -> Int { Int(@border) + @padding }
+
 pub data Block {
   depth: Size = 0,  // The number of blocks that this one is inside.
   top: Side = Side {},

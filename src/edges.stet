@@ -1,0 +1,91 @@
+// Lists a page's top and bottom edges in the order that they're met going down it, and gathers them
+// into groups whose margins touch.
+import ./page { Block, Page }
+
+pub type End = top | bottom
+
+pub data Edge {
+  owner: Size,  // The block's index in the page.
+  block: Block,
+  end: End,
+  twin: Size,  // The index of the block's other edge.
+}
+
+pub fn Edge.margin(self) -> i32 {
+  match @end {
+    :top => @block.top.margin
+    :bottom => @block.bottom.margin
+  }
+}
+
+// The height of what's solid between this edge's margin and the next edge's. That's nothing if they
+// touch.
+pub fn solid_between(above: Edge, below: Edge) -> Int {
+  under = if above.end is :top { above.block.top.barrier() + above.block.text } else { 0 }
+  over = if below.end is :bottom { below.block.bottom.barrier() } else { 0 }
+  under + over
+}
+
+pub fn of(page: Page) -> List<Edge> {
+  var edges = List<Edge>(), open = List<Size>()
+  for owner, block in page.blocks {
+    open.push(edges.size)
+    edges.push(Edge { owner, block, end: :top, twin: edges.size })  // Closing it sets the twin.
+
+    next_depth = page.blocks.get(owner + 1)?.depth else 0
+    while open.size > next_depth and open.pop() is some(top) {
+      edges[top].twin = edges.size
+      edges.push(Edge { ..edges[top], end: :bottom, twin: top })
+    }
+  }
+
+  edges
+}
+
+// The edges at from..to.
+pub data Group { from: Size, to: Size } where from < to
+
+// A top margin has its block's border, padding and text below it, and a bottom margin has its
+// block's padding and border above it.
+spec fn touch(above: Edge, below: Edge) -> Bool {
+  (above.end is :bottom
+      or (above.block.top.border == 0 and above.block.top.padding == 0 and above.block.text == 0))
+    and (below.end is :top or (below.block.bottom.border == 0 and below.block.bottom.padding == 0))
+}
+
+pub fn groups(edges: [Edge]) -> List<Group> {
+  // Each edge is in exactly one group.
+  claim if result.is_empty() {
+    edges.is_empty()
+  } else {
+    result[0].from == 0 and result[result.size - 1].to == edges.size
+  }
+
+  claim every at in 1..result.size { result[at - 1].to == result[at].from }
+  claim every group in result { group.to <= edges.size }
+
+  // No group has a border, padding or text inside it.
+  claim every group in result {
+    every at in group.from + 1..group.to { touch(edges[at - 1], edges[at]) }
+  }
+
+  // Nothing else ends a group.
+  claim every group in result {
+    group.to == edges.size or not touch(edges[group.to - 1], edges[group.to])
+  }
+
+  var found = List<Group>(), from = 0
+  for at, edge in edges {
+    to = at + 1
+    if to == edges.size or solid_between(edge, edges[to]) > 0 {
+      found.push(Group { from, to })
+      from = to
+    }
+  }
+
+  found
+}
+
+pub fn Group.margins(self, edges: [Edge]) -> List<i32> {
+  edges[@from..@to].map(edge => edge.margin())
+}
