@@ -26,14 +26,41 @@ pub fn solid_between(above: Edge, below: Edge) -> Int {
   under + over
 }
 
+// A block that begins inside another also ends inside it.
+pub spec fn is_nested(edges: [Edge]) -> Bool {
+  every at, edge in edges {
+    edge.twin < edges.size
+      and every inner in at + 1..edge.twin + 1 { at <= edges[inner].twin < edge.twin }
+  }
+}
+
+// No block that has ended began on the other side of a block that's still open.
+spec fn none_cross(edges: [Edge], open: [Size]) -> Bool {
+  (every later in 0..open.size {
+    every earlier in 0..later { open[earlier] < open[later] }
+  })
+    and every top in open {
+      top < edges.size
+        and (every at in 0..top { edges[at].twin < top })
+        and every at in top + 1..edges.size { edges[at].twin > top }
+    }
+}
+
 pub fn of(page: Page) -> List<Edge> {
+  claim is_nested(result)
+
   var edges = List<Edge>(), open = List<Size>()
   for owner, block in page.blocks {
+    invariant is_nested(edges) and none_cross(edges, open)
+
     open.push(edges.size)
     edges.push(Edge { owner, block, end: :top, twin: edges.size })  // Closing it sets the twin.
 
     next_depth = page.blocks.get(owner + 1)?.depth else 0
-    while open.size > next_depth and open.pop() is some(top) {
+    while open.size > next_depth {
+      invariant is_nested(edges) and none_cross(edges, open)
+
+      top = open.remove(open.size - 1)
       edges[top].twin = edges.size
       edges.push(Edge { ..edges[top], end: :bottom, twin: top })
     }

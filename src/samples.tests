@@ -1,5 +1,5 @@
 // Short ways to write pages and positions in tests.
-import ./page { Block, Position, Side }
+import ./page { Block, Page, Position, Side, deepest_after }
 
 pub fn block(top: i32 = 0, bottom: i32 = 0, text: u32 = 0, depth: Size = 0) -> Block {
   Block { depth, top: Side { margin: top }, text, bottom: Side { margin: bottom } }
@@ -7,4 +7,48 @@ pub fn block(top: i32 = 0, bottom: i32 = 0, text: u32 = 0, depth: Size = 0) -> B
 
 pub fn spans(positions: [Position]) -> List<(Int, Int)> {
   positions.map(position => (position.top, position.bottom))
+}
+
+// A generated block. Its lengths are mostly zero or small, so that margins often touch or tie.
+pub data Sketch {
+  levels_up: Int where 0 <= it <= 3,
+  top: SideSketch,
+  text: Thickness,
+  bottom: SideSketch,
+}
+
+pub data SideSketch { margin: Int where -9 <= it <= 9, border: Thickness, padding: Thickness }
+
+// Only the last two of its values are solid.
+pub type Thickness = Int where -9 <= it <= 2
+
+fn SideSketch.side(self) -> Side {
+  Side { margin: i32(@margin), border: pixels(@border), padding: pixels(@padding) }
+}
+
+fn pixels(thickness: Thickness) -> u32 { u32(max(thickness, 0)) }
+
+pub fn page_of(sketches: [Sketch]) -> Page {
+  var blocks = List<Block>()
+  for sketch in sketches {
+    depth = max(deepest_after(blocks) - sketch.levels_up, 0)
+    blocks.push(Block {
+      depth,
+      top: sketch.top.side(),
+      text: pixels(sketch.text),
+      bottom: sketch.bottom.side(),
+    })
+  }
+
+  Page { blocks }
+}
+
+// Keeps the blocks' lengths, however large, and mends their depths.
+pub fn nested(loose: [Block]) -> Page {
+  var blocks = List<Block>()
+  for each_block in loose {
+    blocks.push(Block { ..each_block, depth: min(each_block.depth, deepest_after(blocks)) })
+  }
+
+  Page { blocks }
 }

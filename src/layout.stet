@@ -1,0 +1,86 @@
+// The replacement for the old engine. It goes down the page one group of touching margins at a
+// time.
+import ./edges { Edge, Group }
+import ./gaps
+import ./page { Page, Position }
+
+// Returns the position of each of the page's blocks.
+pub fn lay_out(page: Page) -> List<Position> {
+  claim result.size == page.blocks.size
+
+  page_edges = edges.of(page)
+  levels = place_edges(page_edges)
+  var positions = List.filled(page.blocks.size, Position { top: 0, bottom: 0 })
+  for at, edge in page_edges {
+    if edge.end is :top {
+      positions[edge.owner] = Position { top: levels[at], bottom: levels[edge.twin] }
+    }
+  }
+
+  positions
+}
+
+// Returns each edge's level, which is how far down the page it is.
+fn place_edges(page_edges: [Edge]) -> List<Int> {
+  proved require edges.is_nested(page_edges)
+
+  var levels = List<Int>(), y = 0
+  for group in edges.groups(page_edges) {
+    if group.from > 0 {
+      y += edges.solid_between(page_edges[group.from - 1], page_edges[group.from])
+    }
+
+    y = place_group(page_edges, group, y, edit levels)
+  }
+
+  levels
+}
+
+// The highest level that a bottom edge may have, since a block's content can't have a negative
+// height.
+fn highest_level(bottom: Edge, levels: [Int]) -> Int {
+  levels[bottom.twin] + bottom.block.top.barrier() + bottom.block.bottom.barrier()
+}
+
+// Adds the levels of one group's edges. `start` is where the solid thing above the group ends, and
+// the result is where the one below it begins.
+fn place_group(page_edges: [Edge], group: Group, start: Int, edit levels: List<Int>) -> Int {
+  require levels.size == group.from and group.to <= page_edges.size
+  proved require edges.is_nested(page_edges)
+
+  claim levels.size == group.to and levels[..group.from] == old levels
+
+  // The gap is exactly the merged margins. It begins at `start`, unless a block that ends in it
+  // has to reach lower than that.
+  spec gap = gaps.merged(group.margins(page_edges))
+  claim result >= start + gap
+  claim result == start + gap or any at in group.from..group.to {
+    page_edges[at].twin < group.from and result == highest_level(page_edges[at], old levels) + gap
+  }
+
+  // A block that begins in the gap and goes on past it has its top at the gap's bottom.
+  claim every at in group.from..group.to {
+    if page_edges[at].twin >= group.to { levels[at] == result }
+  }
+
+  running = gaps.running_gaps(group.margins(page_edges))
+
+  // First come the bottoms of blocks that began above the gap, and any empty blocks among them.
+  var gap_top = start
+  while levels.size < group.to and page_edges[levels.size].twin < group.to {
+    edge = page_edges[levels.size]
+    if edge.twin < group.from {
+      gap_top = max(gap_top, highest_level(edge, levels))
+      levels.push(gap_top)
+    } else {
+      // An empty block sits below the margins that come before its own bottom one. So does all that
+      // is inside it.
+      levels.grow_to(edge.twin + 1, gap_top + running[edge.twin - group.from])
+    }
+  }
+
+  // The next block goes on below the gap, and the rest of the group is inside it.
+  gap_bottom = gap_top + running[group.to - group.from]
+  levels.grow_to(group.to, gap_bottom)
+  gap_bottom
+}
