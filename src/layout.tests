@@ -1,3 +1,4 @@
+import ./css_model
 import ./old_engine { OldEngine }
 import ./page { Block, Side }
 import ./samples { Sketch, block, nested, page_of, spans }
@@ -64,4 +65,45 @@ test "the old engine agrees if no margins have opposite signs" (sketches: [Sketc
   }
 
   expect lay_out(Page { blocks }) == OldEngine.lay_out(blocks)
+}
+
+test "it agrees with the CSS model" (sketches: [Sketch], loose: [Block]) {
+  for page in [page_of(sketches), nested(loose)] {
+    expect lay_out(page) == css_model.lay_out(page.blocks)
+  }
+}
+
+test "it agrees with the CSS model on each shape of four blocks, with each choice of barriers" {
+  // No two margins are the same, and the second set has every sign flipped.
+  sign: i32 = each(1, -1)
+  margins: [i32] = [3, -40, 17, -8, -23, 5, 31, -12]
+  depths: [Size; 4] = each(
+    [0, 0, 0, 0],
+    [0, 0, 0, 1],
+    [0, 0, 1, 0],
+    [0, 0, 1, 1],
+    [0, 0, 1, 2],
+    [0, 1, 0, 0],
+    [0, 1, 0, 1],
+    [0, 1, 1, 0],
+    [0, 1, 1, 1],
+    [0, 1, 1, 2],
+    [0, 1, 2, 0],
+    [0, 1, 2, 1],
+    [0, 1, 2, 2],
+    [0, 1, 2, 3],
+  )
+  for choice in 0..4096 {
+    blocks = List.filled_by(4, at => {
+      bits = u32(choice >> (3 * at))
+      Block {
+        depth: depths[at],
+        top: Side { margin: sign * margins[2 * at], border: bits & 1 },
+        text: bits & 2,
+        bottom: Side { margin: sign * margins[2 * at + 1], padding: bits & 4 },
+      }
+    })
+
+    expect lay_out(Page { blocks }) == css_model.lay_out(blocks)
+  }
 }

@@ -1,0 +1,108 @@
+// A slow layout that follows the words of CSS 2.1 (sections 8.3.1 and 10.6.3). It finds the pairs
+// of margins that adjoin, and follows them to a group. It calls none of the real code.
+import ./page { Block, Position, Side }
+
+type Margin = top(Int) | bottom(Int)
+
+fn thickness(side: Side) -> Int { Int(side.border) + side.padding }
+
+fn parent_of(blocks: [Block], child: Int) -> Int? {
+  blocks[..child].find_last_where(block => block.depth < blocks[child].depth)
+}
+
+fn children_of(blocks: [Block], parent: Int?) -> List<Int> {
+  var children = List<Int>()
+  for at in 0..blocks.size {
+    if parent_of(blocks, at) == parent { children.push(at) }
+  }
+
+  children
+}
+
+fn adjoining_pairs(blocks: [Block]) -> List<(Margin, Margin)> {
+  var pairs = List<(Margin, Margin)>()
+  for at, block in blocks {
+    is_open_above = thickness(block.top) == 0 and block.text == 0
+    is_open_below = thickness(block.bottom) == 0
+    children = children_of(blocks, at)
+    if is_open_above and children.first() is some(first) { pairs.push((:top(at), :top(first))) }
+    if is_open_below and children.last() is some(last) { pairs.push((:bottom(last), :bottom(at))) }
+    if is_open_above and is_open_below and children.is_empty() {
+      pairs.push((:top(at), :bottom(at)))
+    }
+
+    siblings = children_of(blocks, parent_of(blocks, at))
+    if siblings.first_where(other => other > at) is some(next) {
+      pairs.push((:bottom(at), :top(next)))
+    }
+  }
+
+  pairs
+}
+
+fn group_of(pairs: [(Margin, Margin)], margin: Margin) -> List<Margin> {
+  var group: List<Margin> = [margin]
+  while pairs.first_where(((a, b)) => group.has(a) != group.has(b)) is some((a, b)) {
+    group.push(if group.has(a) { b } else { a })
+  }
+
+  group
+}
+
+type Model { blocks: List<Block>, pairs: List<(Margin, Margin)> }
+
+fn Model.new(blocks: [Block]) -> Model { Model { blocks, pairs: adjoining_pairs(blocks) } }
+
+fn Model.collapses(self, a: Margin, b: Margin) -> Bool { group_of(@pairs, a).has(b) }
+
+fn Model.gap_at(self, margin: Margin) -> Int {
+  widths = group_of(@pairs, margin).map(member => match member {
+    :top(at) => Int(@blocks[at].top.margin)
+    :bottom(at) => Int(@blocks[at].bottom.margin)
+  })
+
+  (widths.filter(width => width > 0).max() else 0)
+    + (widths.filter(width => width < 0).min() else 0)
+}
+
+fn Model.with_bottom_border(self, at: Int) -> Model {
+  var blocks = copy @blocks
+  blocks[at].bottom.border = 1
+  Model(blocks)
+}
+
+// Places a block's children below `start`, and returns where the last solid one ends.
+fn Model.place_children(self, parent: Int?, start: Int, edit positions: List<Position>) -> Int {
+  var y = start
+  for at in children_of(@blocks, parent) {
+    block = @blocks[at]
+    is_empty = @collapses(:top(at), :bottom(at))
+    top = if parent is some(outer) and @collapses(:top(at), :top(outer)) {
+      positions[outer].top
+    } else if is_empty {
+      y + @with_bottom_border(at).gap_at(:top(at))
+    } else {
+      y + @gap_at(:top(at))
+    }
+
+    positions[at].top = top
+    content_top = top + thickness(block.top)
+    var content_bottom = @place_children(at, content_top + block.text, edit positions)
+    if children_of(@blocks, at).last() is some(last)
+        and not @collapses(:bottom(last), :bottom(at))
+        and not @collapses(:bottom(last), :top(at)) {
+      content_bottom += @gap_at(:bottom(last))
+    }
+
+    positions[at].bottom = max(content_bottom, content_top) + thickness(block.bottom)
+    if not is_empty { y = positions[at].bottom }
+  }
+
+  y
+}
+
+pub fn lay_out(blocks: [Block]) -> List<Position> {
+  var positions = List.filled(blocks.size, Position { top: 0, bottom: 0 })
+  _ = Model(blocks).place_children(none, 0, edit positions)
+  positions
+}
