@@ -12,6 +12,45 @@ pub data Block {
   bottom: Side = Side {},
 }
 
+// Each of a block's lengths, from the top down.
+pub table Length | word: Str {
+  margin_top     | "margin-top"
+  border_top     | "border-top"
+  padding_top    | "padding-top"
+  text           | "text"
+  padding_bottom | "padding-bottom"
+  border_bottom  | "border-bottom"
+  margin_bottom  | "margin-bottom"
+}
+
+pub fn Block.get(self, length: Length) -> Int {
+  match length {
+    :margin_top => @top.margin
+    :border_top => @top.border
+    :padding_top => @top.padding
+    :text => @text
+    :padding_bottom => @bottom.padding
+    :border_bottom => @bottom.border
+    :margin_bottom => @bottom.margin
+  }
+}
+
+// Returns none if the length can't have that many pixels.
+pub fn Block.with_length(self, length: Length, pixels: Int) -> Block? {
+  var block = self
+  match length {
+    :margin_top => block.top.margin = try i32.of(pixels)
+    :border_top => block.top.border = try u32.of(pixels)
+    :padding_top => block.top.padding = try u32.of(pixels)
+    :text => block.text = try u32.of(pixels)
+    :padding_bottom => block.bottom.padding = try u32.of(pixels)
+    :border_bottom => block.bottom.border = try u32.of(pixels)
+    :margin_bottom => block.bottom.margin = try i32.of(pixels)
+  }
+
+  block
+}
+
 // The blocks are in reading order, so each is followed by those inside it. A flat list lets a page
 // nest to any depth without recursion, in Stet or in Rust.
 pub data Page { blocks: List<Block> }

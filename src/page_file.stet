@@ -1,0 +1,83 @@
+// Pages as text. Each block is a line, indented by two spaces for each block that it's inside:
+//
+//   block margin-top=20 padding-bottom=1  # A length that's left out is zero.
+//     block margin-top=-5 text=16
+import ./page { Block, Length, Page, deepest_after }
+
+const indent = "  "
+
+pub type Problem =
+  | bad_indent
+  | not_a_block
+  | unknown_length(Text)
+  | repeated(Length)
+  | bad_number(Length)
+
+pub data BadLine { number: Int, problem: Problem }
+
+pub fn BadLine.message(self) -> Text {
+  reason: Text = match @problem {
+    :bad_indent => "indent a block by two spaces more than the block that it's inside"
+    :not_a_block => "expected the word block"
+    :unknown_length(word) =>
+      "{word} isn't one of {Length.all.map(length => length.word).join(", ")}"
+    :repeated(length) => "{length.word} is given twice"
+    :bad_number(length) if length is :margin_top | :margin_bottom =>
+      "{length.word} needs a whole number from {i32.min_value()} to {i32.max_value()}"
+    :bad_number(length) => "{length.word} needs a whole number from 0 to {u32.max_value()}"
+  }
+
+  "line {@number}: {reason}"
+}
+
+pub fn parse(text: Str) -> Page {
+  var blocks = List<Block>()
+  for index, line in text.lines() {
+    (code, _) = line.cut('#')
+    if code.is_blank() { continue }
+
+    block = parse_block(code, deepest_after(blocks)) catch problem {
+      fail BadLine { number: index + 1, problem }
+    }
+
+    blocks.push(block)
+  }
+
+  Page { blocks }
+}
+
+fn parse_block(line: Str, deepest: Int) -> Block {
+  spaces = line.skip(0, " ")
+  depth = spaces / indent.size
+  if spaces % indent.size != 0 or depth > deepest or line[spaces].is_space() {
+    fail Problem.bad_indent
+  }
+
+  words = line.words().list()
+  ["block", ..] = words else fail Problem.not_a_block
+
+  var block = Block { depth }, given = List<Length>()
+  for word in words[1..] {
+    (name, digits) = word.cut('=')
+    length =
+      Length.all.first_where(known => known.word == name) else fail Problem.unknown_length(name)
+    if given.has(length) { fail Problem.repeated(length) }
+    given.push(length)
+
+    pixels = digits?.to_int() else fail Problem.bad_number(length)
+    block = block.with_length(length, pixels) else fail Problem.bad_number(length)
+  }
+
+  block
+}
+
+// Returns the block's line, without a line end.
+pub fn line_for(block: Block) -> Text {
+  var line = "{indent.repeat(block.depth)}block"
+  for length in Length.all {
+    pixels = block.get(length)
+    if pixels != 0 { line.add(" {length.word}={pixels}") }
+  }
+
+  line
+}
