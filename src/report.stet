@@ -1,0 +1,47 @@
+// What the command prints. Each page in it can be read back, since all the rest is in comments.
+import ./comparison { Comparison }
+import ./edges
+import ./gaps
+import ./page { Page, Position }
+import ./page_file
+
+// Comments line up, unless a line is so long that it would push them all off the screen.
+const widest_aligned_line = 80
+
+// Returns the page with each block's position beside it, and its merged gaps below.
+pub fn annotated(comparison: Comparison) -> Text {
+  lines = comparison.page.blocks.map(block => page_file.line_for(block))
+  width = lines.map(line => line.size).filter(size => size <= widest_aligned_line).max() else 0
+  var text = ""
+  for at, line in lines {
+    note = position_note(comparison.old_positions[at], comparison.new_positions[at])
+    text.add("{line.pad_end(width)}  # {note}\n")
+  }
+
+  text + gap_notes(comparison.page)
+}
+
+fn position_note(by_old: Position, by_new: Position) -> Text {
+  if by_old == by_new { "both {span(by_new)}" } else { "old {span(by_old)}, new {span(by_new)}" }
+}
+
+fn span(position: Position) -> Text { "{position.top}..{position.bottom}" }
+
+// Margins of zero change nothing, so they're left out.
+fn gap_notes(page: Page) -> Text {
+  page_edges = edges.of(page)
+  var notes = ""
+  for group in edges.groups(page_edges) {
+    margins = group.margins(page_edges).filter(margin => margin != 0)
+    if margins.size < 2 { continue }
+
+    gap = gaps.running_gaps(margins)[margins.size]
+    notes.add("# Margins {margins.map(margin => "{margin}").join(", ")} merge into {gap}.\n")
+  }
+
+  notes
+}
+
+pub fn verdict(comparison: Comparison) -> Text {
+  "# The two versions {if comparison.is_mismatch() { "disagree" } else { "agree" }}.\n"
+}
