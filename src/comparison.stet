@@ -25,3 +25,21 @@ pub fn Comparison.of(page: Page) -> Comparison {
 }
 
 pub fn Comparison.is_mismatch(self) -> Bool { @old_positions != @new_positions }
+
+// A page on which the two versions put some block in different places.
+pub type Mismatch { pub readonly comparison: Comparison }
+  claim @comparison.old_positions != @comparison.new_positions
+
+pub fn Mismatch.find(page: Page) -> Mismatch? {
+  claim if result is some(mismatch) { mismatch.comparison.page == page }
+
+  // No disagreement is missed.
+  claim last OldEngine.lay_out(blocks) returned positions
+    and blocks == page.blocks
+    and (result is none) == (positions == layout.lay_out(page))
+
+  comparison = Comparison.of(page)
+  if comparison.is_mismatch() { Mismatch { comparison } } else { none }
+}
+
+pub fn Mismatch.page(self) -> read Page { @comparison.page }

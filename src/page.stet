@@ -61,5 +61,21 @@ pub fn deepest_after(blocks: [Block]) -> Int {
   if blocks.last() is some(last) { last.depth + 1 } else { 0 }
 }
 
+// Removes the blocks at from..to. Any others that were inside them move out to take their place.
+pub fn Page.without(self, from: Size, to: Size) -> Page {
+  // `kept_around[depth]` is how many remain of the blocks around one that was at that depth.
+  var blocks = List<Block>(), kept_around: List<Size> = [0]
+  for at, block in @blocks {
+    depth = kept_around[block.depth]
+    is_kept = at < from or at >= to
+    if is_kept { blocks.push(Block { ..block, depth }) }
+
+    kept_around.truncate(block.depth + 1)
+    kept_around.push(if is_kept { depth + 1 } else { depth })
+  }
+
+  Page { blocks }
+}
+
 // How far down the page the outer edges of a block's borders are.
 pub data Position { top: Int, bottom: Int }

@@ -1,0 +1,56 @@
+import ./css_model
+import ./old_engine { OldEngine }
+import ./page { Block, Side }
+import ./samples { Sketch, block, nested, page_of }
+
+expect shorter(0) == []
+expect shorter(1) == [0]
+expect shorter(-3) == [0, -1, -2]
+expect shorter(80) == [0, 1, 40, 70]
+
+fn pruned(blocks: List<Block>) -> List<Block> {
+  prune(Mismatch.find(Page { blocks }) else panic("the versions should disagree")).page().blocks
+}
+
+test "all that's left is three margins of one pixel" {
+  blocks = [
+    Block { top: Side { margin: 7, border: 1, padding: 4 } },
+    block(top: 3, text: 30, depth: 1),
+    block(top: 20, bottom: -15, depth: 1),
+    block(top: 12, text: 10, depth: 1),
+    block(top: 8, text: 16),
+  ]
+  expect pruned(blocks) == [block(top: 1, bottom: -1), block(top: 1)]
+}
+
+test "the longest margins are pruned too" {
+  blocks = [block(top: -2_147_483_648, bottom: 2_147_483_647), block(top: -2_147_483_647)]
+  expect pruned(blocks) == [block(top: -1, bottom: 1), block(top: -1)]
+}
+
+// This asks the Rust code afresh, and uses the model in place of the new layout.
+fn disagree(blocks: [Block]) -> Bool { OldEngine.lay_out(blocks) != css_model.lay_out(blocks) }
+
+fn expect_well_pruned(page: Page) {
+  found = Mismatch.find(page)
+  expect (found is not none) == disagree(page.blocks)
+
+  small = prune(found else return).page()
+  expect disagree(small.blocks) and small.blocks.size <= page.blocks.size
+  for at, kept in small.blocks {
+    expect not disagree(small.without(at, at + 1).blocks)
+    for length in Length.all.filter(length => kept.get(length) != 0) {
+      var blocks = copy small.blocks
+      blocks[at] = kept.with_length(length, 0) else panic("any length can be zero")
+      expect not disagree(blocks)
+    }
+  }
+}
+
+test "a pruned page still disagrees, and needs each of its blocks and lengths" (
+  sketches: [Sketch],
+  loose: [Block],
+) {
+  expect_well_pruned(page_of(sketches))
+  expect_well_pruned(nested(loose))
+}
