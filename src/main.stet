@@ -1,12 +1,14 @@
 // margins layout FILE
+// margins prune FILE
 //
 // Lays out pages with the old Rust engine and with its replacement, and shows where they disagree.
 import cli
 import io
 import system
-import ./comparison { Comparison }
+import ./comparison { Comparison, Mismatch }
 import ./page { Page }
 import ./page_file
+import ./prune
 import ./report
 
 // Compares two ways of merging vertical margins: in pairs, and in whole groups.
@@ -14,15 +16,16 @@ data Options { command: Command }
 
 type Command =
   | layout(file: cli.FileOrDash)  // show where both versions put a page's blocks
+  | prune(file: cli.FileOrDash)   // cut a page on which they disagree down to a test case
 
 Options is cli.Cli { command as "COMMAND" }
 
-type BadInput { message: Text }
+type Refusal { exit_code: u8 = 2, message: Text }
 
 fn read_page(file: cli.FileOrDash) -> Page {
-  bytes = io.reader_or_stdin(file.path()).read_all() catch e { fail BadInput { message: "{e}" } }
-  text = bytes.utf8() else fail BadInput { message: "{file.text()}: it isn't UTF-8 text" }
-  page_file.parse(text) catch e { fail BadInput { message: "{file.text()}: {e.message()}" } }
+  bytes = io.reader_or_stdin(file.path()).read_all() catch e { fail Refusal { message: "{e}" } }
+  text = bytes.utf8() else fail Refusal { message: "{file.text()}: it isn't UTF-8 text" }
+  page_file.parse(text) catch e { fail Refusal { message: "{file.text()}: {e.message()}" } }
 }
 
 fn run(command: Command) -> Text {
@@ -31,13 +34,21 @@ fn run(command: Command) -> Text {
       comparison = Comparison.of(read_page(file))
       report.annotated(comparison) + report.verdict(comparison)
     }
+    :prune(file) => {
+      mismatch = Mismatch.find(read_page(file)) else fail Refusal {
+        exit_code: 1,
+        message: "the two versions agree, so there's nothing to prune",
+      }
+
+      report.annotated(prune.prune(mismatch).comparison)
+    }
   }
 }
 
 fn main() -> u8 {
   options = cli.read<Options>("margins") catch e { return cli.report(e) }
   output = run(options.command) catch e {
-    return io.report(2, "margins: {system.unquoted_line(e.message)}")
+    return io.report(e.exit_code, "margins: {system.unquoted_line(e.message)}")
   }
 
   io.with_stdout(add => add(output)) catch e {

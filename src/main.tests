@@ -53,3 +53,27 @@ test "a page that can't be read is refused" with scenarios {
       == refusal("typo: line 2: padding-top needs a whole number from 0 to 4294967295")
   })
 }
+
+test "prune prints a test case that layout can read back" with scenarios {
+  expected = """
+    block margin-bottom=1  # both 0..0
+    block margin-top=-1    # both 0..0
+    block margin-top=1     # old 1..1, new 0..0
+    # Margins 1, -1, 1 merge into 0.
+
+    """
+  with_tool(() => {
+    expect run_command("prune article") == CommandResult { stdout: expected }
+    expect run_command("layout -", input: expected)
+      == CommandResult { stdout: "{expected}# The two versions disagree.\n" }
+  })
+}
+
+test "prune prints no test case if the versions agree" with scenarios {
+  with_tool(() => {
+    expect run_command("prune -", input: "block margin-top=5") == CommandResult {
+      exit_code: 1,
+      stderr: "margins: the two versions agree, so there's nothing to prune\n",
+    }
+  })
+}
