@@ -1,3 +1,4 @@
+// margins compare [--pages N] [--seed N] [--blocks N]
 // margins layout FILE
 // margins prune FILE
 //
@@ -6,19 +7,29 @@ import cli
 import io
 import system
 import ./comparison { Comparison, Mismatch }
+import ./generate { Count }
 import ./page { Page }
 import ./page_file
 import ./prune
 import ./report
+import ./survey
 
 // Compares two ways of merging vertical margins: in pairs, and in whole groups.
 data Options { command: Command }
 
 type Command =
+  | compare(Compare)              // try generated pages, and prune each mismatch to a test case
   | layout(file: cli.FileOrDash)  // show where both versions put a page's blocks
   | prune(file: cli.FileOrDash)   // cut a page on which they disagree down to a test case
 
+data Compare {
+  pages: Count = 1000,  // how many pages to try
+  seed: Int = 1,        // the same seed gives the same pages
+  blocks: Count = 12,   // the most blocks on a page
+}
+
 Options is cli.Cli { command as "COMMAND" }
+Compare is cli.Cli
 
 type Refusal { exit_code: u8 = 2, message: Text }
 
@@ -30,6 +41,8 @@ fn read_page(file: cli.FileOrDash) -> Page {
 
 fn run(command: Command) -> Text {
   match command {
+    :compare(options) =>
+      report.findings(options.pages, survey.run(options.seed, options.pages, options.blocks))
     :layout(file) => {
       comparison = Comparison.of(read_page(file))
       report.annotated(comparison) + report.verdict(comparison)

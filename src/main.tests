@@ -77,3 +77,51 @@ test "prune prints no test case if the versions agree" with scenarios {
     }
   })
 }
+
+test "compare prints a summary and its examples" with scenarios {
+  expected = """
+    # Compared 6 pages. The two versions disagree on 3, pruned to 3 examples.
+
+    # Example 1, from 1 page, first seen on page 4.
+    block margin-bottom=1  # both 0..0
+    block margin-top=-1    # old 1..1, new 0..0
+      block margin-top=1   # old 1..1, new 0..0
+    # Margins 1, -1, 1 merge into 0.
+
+    # Example 2, from 1 page, first seen on page 5.
+    block margin-bottom=-1  # both 0..0
+    block margin-top=1      # old -1..-1, new 0..0
+      block margin-top=-1   # old -1..-1, new 0..0
+    # Margins -1, 1, -1 merge into 0.
+
+    # Example 3, from 1 page, first seen on page 6.
+    block margin-top=1 margin-bottom=-1  # both 1..1
+    block margin-top=1                   # old 1..1, new 0..0
+    # Margins 1, -1, 1 merge into 0.
+
+    """
+  with_tool(() => {
+    expect run_command("compare --pages 6") == CommandResult { stdout: expected }
+    expect run_command("compare --pages 6 --seed 2").stdout != expected
+    expect run_command("compare --blocks 1")
+      == CommandResult { stdout: "# Compared 1,000 pages, and the two versions always agree.\n" }
+  })
+}
+
+test "every example that compare prints still disagrees when it's read back" with scenarios {
+  with_tool(() => {
+    sections = run_command("compare --pages 100").stdout.split_text("\n\n").map(part => "{part}")
+    expect sections.size > 3
+    for example in sections[1..] {
+      expect run_command("layout -", input: example).stdout.ends_with("versions disagree.\n")
+    }
+  })
+}
+
+test "a count below one is refused" with scenarios {
+  option = each("--pages 0", "--blocks 0", "--blocks=-1", "--pages many")
+  with_tool(() => {
+    refused = run_command("compare {option}")
+    expect refused.exit_code == 2 and refused.stdout == ""
+  })
+}

@@ -4,6 +4,7 @@ import ./edges
 import ./gaps
 import ./page { Page, Position }
 import ./page_file
+import ./survey { Example }
 
 // Comments line up, unless a line is so long that it would push them all off the screen.
 const widest_aligned_line = 80
@@ -44,4 +45,22 @@ fn gap_notes(page: Page) -> Text {
 
 pub fn verdict(comparison: Comparison) -> Text {
   "# The two versions {if comparison.is_mismatch() { "disagree" } else { "agree" }}.\n"
+}
+
+pub fn findings(pages: Int, examples: [Example]) -> Text {
+  compared = pages.with_noun("page", "pages")
+  if examples.is_empty() {
+    return "# Compared {compared}, and the two versions always agree.\n"
+  }
+
+  mismatches = examples.sum(example => example.page_count)
+  var text = "# Compared {compared}. The two versions disagree on {mismatches}, pruned to "
+    + "{examples.size.with_noun("example", "examples")}.\n"
+  for at, example in examples {
+    sources = example.page_count.with_noun("page", "pages")
+    text.add("\n# Example {at + 1}, from {sources}, first seen on page {example.first_page}.\n")
+    text.add(annotated(example.mismatch.comparison))
+  }
+
+  text
 }

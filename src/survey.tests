@@ -1,0 +1,30 @@
+import ./css_model
+import ./old_engine { OldEngine }
+
+fn disagree(page: Page) -> Bool {
+  OldEngine.lay_out(page.blocks) != css_model.lay_out(page.blocks)
+}
+
+test "each page that disagrees is counted once, under the example that it prunes to" {
+  seed = each(1, 2, -3)
+  var pruned = List<(Int, Page)>()
+  for number in 1..=100 {
+    page = generate.numbered_page(seed, number, 10)
+    if not disagree(page) { continue }
+
+    mismatch = Mismatch.find(page) else panic("a mismatch was missed")
+    pruned.push((number, prune.prune(mismatch).page()))
+  }
+
+  examples = run(seed, 100, 10)
+  expect 0 < pruned.size < 100
+  expect examples.sum(example => example.page_count) == pruned.size
+  expect examples.map(example => -example.page_count).is_sorted()
+  for example in examples {
+    sources = pruned.filter(((_, page)) => page == example.mismatch.page())
+    expect example.page_count == sources.size and example.first_page == sources[0].0
+    expect disagree(example.mismatch.page())
+  }
+}
+
+test "one block has too few margins to go wrong" { expect run(1, 500, 1).is_empty() }
