@@ -56,9 +56,8 @@ test "a page that can't be read is refused" with scenarios {
 
 test "prune prints a test case that layout can read back" with scenarios {
   expected = """
-    block margin-bottom=1  # both 0..0
-    block margin-top=-1    # both 0..0
-    block margin-top=1     # old 1..1, new 0..0
+    block margin-top=1 margin-bottom=-1  # both 1..1
+    block margin-top=1                   # old 1..1, new 0..0
     # Margins 1, -1, 1 merge into 0.
 
     """
@@ -80,24 +79,17 @@ test "prune prints no test case if the versions agree" with scenarios {
 
 test "compare prints a summary and its examples" with scenarios {
   expected = """
-    # Compared 6 pages. The two versions disagree on 3, pruned to 3 examples.
+    # Compared 6 pages. The two versions disagree on 3, pruned to 2 examples.
 
-    # Example 1, from 1 page, first seen on page 4.
-    block margin-bottom=1  # both 0..0
-    block margin-top=-1    # old 1..1, new 0..0
-      block margin-top=1   # old 1..1, new 0..0
-    # Margins 1, -1, 1 merge into 0.
-
-    # Example 2, from 1 page, first seen on page 5.
-    block margin-bottom=-1  # both 0..0
-    block margin-top=1      # old -1..-1, new 0..0
-      block margin-top=-1   # old -1..-1, new 0..0
-    # Margins -1, 1, -1 merge into 0.
-
-    # Example 3, from 1 page, first seen on page 6.
+    # Example 1, from 2 pages, first seen on page 4.
     block margin-top=1 margin-bottom=-1  # both 1..1
     block margin-top=1                   # old 1..1, new 0..0
     # Margins 1, -1, 1 merge into 0.
+
+    # Example 2, from 1 page, first seen on page 5.
+    block margin-top=-1 margin-bottom=1  # both -1..-1
+    block margin-top=-1                  # old -1..-1, new 0..0
+    # Margins -1, 1, -1 merge into 0.
 
     """
   with_tool(() => {

@@ -1,9 +1,11 @@
 // Prunes a mismatch to a small test case. Each step proposes a simpler page and runs both versions
 // on it. Only a page on which they still disagree can be a Mismatch, so no other can be kept.
 import ./comparison { Mismatch }
+import ./edges { Edge }
 import ./page { Length, Page }
 
-// Every step that's kept removes a block or shortens a length, so this comes to an end.
+// Every step that's kept removes a block, shortens a length or moves a margin up the page, so this
+// comes to an end.
 pub fn prune(take mismatch: Mismatch) -> Mismatch {
   var best = mismatch
   loop {
@@ -13,6 +15,7 @@ pub fn prune(take mismatch: Mismatch) -> Mismatch {
       for length in Length.all { shorten(edit best, at, length) }
     }
 
+    move_margins_up(edit best)
     if best.page() == before { return best }
   }
 }
@@ -36,9 +39,7 @@ fn remove_blocks(edit best: Mismatch) {
 
 fn shorten(edit best: Mismatch, at: Size, length: Length) {
   for pixels in shorter(best.page().blocks[at].get(length)) {
-    var blocks = copy best.page().blocks
-    blocks[at] = blocks[at].with_length(length, pixels) else panic("a shorter length always fits")
-    if keep_if_mismatch(edit best, Page { blocks }) { return }
+    if keep_if_mismatch(edit best, with_length(best.page(), at, length, pixels)) { return }
   }
 }
 
@@ -50,4 +51,29 @@ fn shorter(pixels: Int) -> List<Int> {
   var choices = [0, pixels.sign(), pixels / 2, pixels * 7 / 8].filter(other => other != pixels)
   choices.dedup()
   choices
+}
+
+// Moves each margin to the edge above it, if that has none. This often leaves a block with nothing
+// to do, and it turns examples that only differ in where their margins are into the same one.
+fn move_margins_up(edit best: Mismatch) {
+  page_edges = edges.of(best.page())
+  for at in 1..page_edges.size {
+    (above, below) = (page_edges[at - 1], page_edges[at])
+    pixels = best.page().blocks[below.owner].get(margin_at(below))
+    if pixels == 0 or best.page().blocks[above.owner].get(margin_at(above)) != 0 { continue }
+
+    cleared = with_length(best.page(), below.owner, margin_at(below), 0)
+    _ = keep_if_mismatch(edit best, with_length(cleared, above.owner, margin_at(above), pixels))
+  }
+}
+
+fn margin_at(edge: Edge) -> Length {
+  if edge.end is :top { :margin_top } else { :margin_bottom }
+}
+
+fn with_length(page: Page, at: Size, length: Length, pixels: Int) -> Page {
+  var blocks = copy page.blocks
+  blocks[at] =
+    blocks[at].with_length(length, pixels) else panic("pruning never makes a length longer")
+  Page { blocks }
 }

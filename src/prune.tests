@@ -23,6 +23,11 @@ test "all that's left is three margins of one pixel" {
   expect pruned(blocks) == [block(top: 1, bottom: -1), block(top: 1)]
 }
 
+test "margins are moved up, so that a block which only carried one can go" {
+  expect pruned([block(bottom: 1), block(top: -1), block(top: 1)])
+    == [block(top: 1, bottom: -1), block(top: 1)]
+}
+
 test "the longest margins are pruned too" {
   blocks = [block(top: -2_147_483_648, bottom: 2_147_483_647), block(top: -2_147_483_647)]
   expect pruned(blocks) == [block(top: -1, bottom: 1), block(top: -1)]

@@ -54,8 +54,9 @@ pub fn findings(pages: Int, examples: [Example]) -> Text {
   }
 
   mismatches = examples.sum(example => example.page_count)
-  var text = "# Compared {compared}. The two versions disagree on {mismatches}, pruned to "
-    + "{examples.size.with_noun("example", "examples")}.\n"
+  var text =
+    "# Compared {compared}. The two versions disagree on {mismatches.with_commas()}, pruned to "
+      + "{examples.size.with_noun("example", "examples")}.\n"
   for at, example in examples {
     sources = example.page_count.with_noun("page", "pages")
     text.add("\n# Example {at + 1}, from {sources}, first seen on page {example.first_page}.\n")
