@@ -1,4 +1,5 @@
 // margins compare [--pages N] [--seed N] [--blocks N]
+// margins generate NUMBER [--seed N] [--blocks N]
 // margins layout FILE
 // margins prune FILE
 //
@@ -18,18 +19,28 @@ import ./survey
 data Options { command: Command }
 
 type Command =
-  | compare(Compare)              // try generated pages, and prune each mismatch to a test case
+  | compare(Compare)  // try generated pages, and prune each mismatch to a test case
+  | generate(number: Count, Generate)  // print one of the pages that compare tries
   | layout(file: cli.FileOrDash)  // show where both versions put a page's blocks
-  | prune(file: cli.FileOrDash)   // cut a page on which they disagree down to a test case
+  | prune(file: cli.FileOrDash)  // cut a page on which they disagree down to a test case
+
+const default_seed = 1
+const default_blocks = 12
 
 data Compare {
-  pages: Count = 1000,  // how many pages to try
-  seed: Int = 1,        // the same seed gives the same pages
-  blocks: Count = 12,   // the most blocks on a page
+  pages: Count = 1000,             // how many pages to try
+  seed: Int = default_seed,        // the same seed gives the same pages
+  blocks: Count = default_blocks,  // the most blocks on a page
+}
+
+data Generate {
+  seed: Int = default_seed,        // the seed that compare was given
+  blocks: Count = default_blocks,  // the most blocks that compare was given
 }
 
 Options is cli.Cli { command as "COMMAND" }
 Compare is cli.Cli
+Generate is cli.Cli
 
 type Refusal { exit_code: u8 = 2, message: Text }
 
@@ -43,6 +54,8 @@ fn run(command: Command) -> Text {
   match command {
     :compare(options) =>
       report.findings(options.pages, survey.run(options.seed, options.pages, options.blocks))
+    :generate(number, options) =>
+      page_file.text_for(generate.numbered_page(options.seed, number, options.blocks))
     :layout(file) => {
       comparison = Comparison.of(read_page(file))
       report.annotated(comparison) + report.verdict(comparison)

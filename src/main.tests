@@ -117,3 +117,16 @@ test "a count below one is refused" with scenarios {
     expect refused.exit_code == 2 and refused.stdout == ""
   })
 }
+
+test "generate prints the page that an example came from" with scenarios {
+  options = each("", "--seed 7 --blocks 30")
+  with_tool(() => {
+    findings = run_command("compare --pages 10 {options}").stdout
+    (_, some(rest)) = findings.cut_text("first seen on page ") else panic("there's no example")
+    (number, some(after_heading)) = rest.cut_text(".\n") else panic("the heading doesn't end")
+    (example, _) = after_heading.cut_text("\n\n")
+
+    original = run_command("generate {number} {options}").stdout
+    expect run_command("prune -", input: original).stdout.trim() == example.trim()
+  })
+}

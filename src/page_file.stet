@@ -71,6 +71,8 @@ fn parse_block(line: Str, deepest: Int) -> Block {
   block
 }
 
+pub fn text_for(page: Page) -> Text { page.blocks.map(block => "{line_for(block)}\n").join("") }
+
 // Returns the block's line, without a line end.
 pub fn line_for(block: Block) -> Text {
   var line = "{indent.repeat(block.depth)}block"

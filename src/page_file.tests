@@ -18,7 +18,7 @@ test "indents nest blocks, and comments and blank lines are skipped" {
 
 test "a page reads back as it was written" (loose: [Block]) {
   page = nested(loose)
-  expect parse(page.blocks.map(one => line_for(one)).join("\n")) == page
+  expect parse(text_for(page)) == page
 }
 
 test "a wrong indent is refused" {
