@@ -1,0 +1,36 @@
+#!/bin/sh
+# Runs the built program, $PROGRAM, on very long pages, a very deep one and many small ones.
+set -eu
+
+# A million empty blocks make one group, whose gap is far from what pairs give.
+awk 'BEGIN {
+  for (i = 0; i < 1000000; i++) print "block margin-top=2147483647 margin-bottom=-2147483648"
+  print "block margin-top=5 text=10"
+}' > long
+"$PROGRAM" layout long > out
+grep -q '^block margin-top=5 text=10 .* new -1\.\.9$' out
+
+# Each of 5,000 blocks is inside the last, and their margins merge into 10,000 - 4,999.
+awk 'BEGIN {
+  for (i = 1; i <= 5000; i++) { print indent "block margin-top=" (i % 2 ? -i : 2 * i); indent = indent "  " }
+}' > deep
+"$PROGRAM" layout deep > out
+test "$(grep -c "new 5001\.\.5001$" out)" = 5000
+
+"$PROGRAM" generate 1 --blocks 1000000 > generated
+test "$(wc -l < generated)" -gt 100000
+
+for page in long deep generated; do
+  "$PROGRAM" prune "$page" > small
+  test "$(grep -c block small)" -le 3
+  "$PROGRAM" layout small | grep -qF 'The two versions disagree.'
+done
+
+# Every example from many pages still disagrees when it's saved and read back.
+"$PROGRAM" compare --pages 50000 > findings
+awk '/^# Example/ { file = "example" ++count } file { print > file }' findings
+test -f example10
+for example in example*; do
+  test "$(grep -c block "$example")" -le 3
+  "$PROGRAM" layout "$example" | grep -qF 'The two versions disagree.'
+done
