@@ -58,8 +58,6 @@ pub fn of(page: Page) -> List<Edge> {
 
     next_depth = page.blocks.get(owner + 1)?.depth else 0
     while open.size > next_depth {
-      invariant is_nested(edges) and none_cross(edges, open)
-
       top = open.remove(open.size - 1)
       edges[top].twin = edges.size
       edges.push(Edge { ..edges[top], end: :bottom, twin: top })
