@@ -4,7 +4,7 @@
 - **How much does the old engine get wrong?** The spec says that it merges margins two at a time
   and mishandles mixed signs. Here that is its only fault. It does carry a merged margin through
   parents and empty blocks, but as one number, so it goes wrong where those bring three or more
-  margins of mixed signs together. An engine that ignored nesting would differ on nearly every page.
+  margins of mixed signs together.
 - **Can negative margins turn a block inside out?** The spec is silent. As in CSS 2.1, they can't: a
   block is at least as tall as its own borders and padding. Where that holds a block's bottom edge
   down, the edge is lower than the merged gap alone would put it, and what follows starts from there.
@@ -25,3 +25,6 @@
 - The page's top is at 0, and is a barrier. Negative margins can put a block above it.
 - The versions disagree if any block's top or bottom edge differs. The space below the last block
   isn't compared.
+- Pages that prune to the same example share one entry in the report. The commonest examples come
+  first, and ties go to the one that was seen first.
+- Pruning may move a margin to an earlier edge, so an example needn't be a part of its page.

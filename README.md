@@ -55,8 +55,8 @@ they're left out. Only margins can be negative.
   either if it's absent. Reordering or repeating margins doesn't change it (src/gaps.stet).
 - Given a page's top and bottom edges in order, no group of margins reaches through padding, a
   border or text, and nothing else splits one (src/edges.stet).
-- A block that begins in a gap and goes on below it sits exactly the merged gap below the gap's top
-  (src/layout.stet).
+- Given where a gap starts, the blocks that come below it begin exactly the merged gap lower. The one
+  exception is when a block that ends in the gap has to be held open (src/layout.stet).
 
 ## What's checked as it runs
 
@@ -67,8 +67,8 @@ proposes, and it's proved that such a page counts as a mismatch exactly when the
 ## What's only tested
 
 - Putting the edges in order, finding where each gap starts, placing empty blocks and bottom edges,
-  and that no block is shorter than its borders and padding. The whole layout is compared with a
-  slow model of CSS 2.1's rules, but hasn't been compared with a browser.
+  and holding a block open so that it's no shorter than its borders and padding. The whole layout is
+  compared with a slow model of CSS 2.1's rules, but hasn't been compared with a browser.
 - The Rust code. It agrees with the new layout when no margins have opposite signs.
 - That pruning ends, with a page that needs each of its blocks and lengths, and that `compare`
   reports every mismatch.

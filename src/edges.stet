@@ -112,5 +112,10 @@ pub fn groups(edges: [Edge]) -> List<Group> {
 }
 
 pub fn Group.margins(self, edges: [Edge]) -> List<i32> {
+  claim result.size == @to - @from
+  claim every at, edge in edges[@from..@to] {
+    result[at] == if edge.end is :top { edge.block.top.margin } else { edge.block.bottom.margin }
+  }
+
   edges[@from..@to].map(edge => edge.margin())
 }
