@@ -46,18 +46,59 @@ spec fn none_cross(edges: [Edge], open: [Size]) -> Bool {
     }
 }
 
+// Where a block's top edge comes. Above it are both edges of each earlier block, except for the
+// bottoms of those that it's inside.
+pub spec fn top_index(blocks: [Block], owner: Int) -> Int {
+  require 0 <= owner < blocks.size
+
+  2 * owner - blocks[owner].depth
+}
+
+// Each of the first `count` blocks has a top edge in its place.
+pub spec fn has_tops(edges: [Edge], blocks: [Block], count: Int) -> Bool {
+  count <= blocks.size and every owner in 0..count {
+    at = top_index(blocks, owner)
+    0 <= at < edges.size and edges[at].owner == owner and edges[at].end is :top
+  }
+}
+
+// The edge is either its block's one top edge, or the bottom edge that's paired with that.
+pub spec fn belongs(edges: [Edge], blocks: [Block], at: Int) -> Bool {
+  require 0 <= at < edges.size
+
+  edge = edges[at]
+  edge.owner < blocks.size
+    and edge.block == blocks[edge.owner]
+    and edge.twin < edges.size
+    and edges[edge.twin].twin == at
+    and edges[edge.twin].owner == edge.owner
+    and (edge.end is :top) == (at <= edge.twin)
+    and min(at, edge.twin) == top_index(blocks, edge.owner)
+}
+
 pub fn of(page: Page) -> List<Edge> {
+  // Only one list meets all of these.
+  claim result.size == 2 * page.blocks.size
+  claim has_tops(result, page.blocks, page.blocks.size)
+  claim every at, edge in result { belongs(result, page.blocks, at) and edge.twin != at }
   claim is_nested(result)
 
   var edges = List<Edge>(), open = List<Size>()
   for owner, block in page.blocks {
     invariant is_nested(edges) and none_cross(edges, open)
+    invariant open.size == if owner < page.blocks.size { page.blocks[owner].depth } else { 0 }
+    invariant edges.size == 2 * owner - open.size
+    invariant every at in 0..edges.size { belongs(edges, page.blocks, at) }
+    invariant every at, edge in edges { (edge.twin == at) == open.has(at) }
 
     open.push(edges.size)
     edges.push(Edge { owner, block, end: :top, twin: edges.size })  // Closing it sets the twin.
 
     next_depth = page.blocks.get(owner + 1)?.depth else 0
     while open.size > next_depth {
+      invariant is_nested(edges) and none_cross(edges, open)
+      invariant every at in 0..edges.size { belongs(edges, page.blocks, at) }
+
       top = open.remove(open.size - 1)
       edges[top].twin = edges.size
       edges.push(Edge { ..edges[top], end: :bottom, twin: top })
