@@ -34,6 +34,13 @@ pub spec fn is_nested(edges: [Edge]) -> Bool {
   }
 }
 
+// Each edge is its twin's twin, and isn't its own.
+pub spec fn is_paired(edges: [Edge]) -> Bool {
+  every at, edge in edges {
+    edge.twin != at and edge.twin < edges.size and edges[edge.twin].twin == at
+  }
+}
+
 // No block that has ended began on the other side of a block that's still open.
 spec fn none_cross(edges: [Edge], open: [Size]) -> Bool {
   (every later in 0..open.size {
@@ -80,8 +87,8 @@ pub fn of(page: Page) -> List<Edge> {
   // Only one list meets all of these.
   claim result.size == 2 * page.blocks.size
   claim has_tops(result, page.blocks, page.blocks.size)
-  claim every at, edge in result { belongs(result, page.blocks, at) and edge.twin != at }
-  claim is_nested(result)
+  claim every at in 0..result.size { belongs(result, page.blocks, at) }
+  claim is_paired(result) and is_nested(result)
 
   var edges = List<Edge>(), open = List<Size>()
   for owner, block in page.blocks {
@@ -97,7 +104,6 @@ pub fn of(page: Page) -> List<Edge> {
     next_depth = page.blocks.get(owner + 1)?.depth else 0
     while open.size > next_depth {
       invariant is_nested(edges) and none_cross(edges, open)
-      invariant every at in 0..edges.size { belongs(edges, page.blocks, at) }
 
       top = open.remove(open.size - 1)
       edges[top].twin = edges.size

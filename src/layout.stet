@@ -3,6 +3,7 @@
 import ./edges { Edge, Group }
 import ./gaps
 import ./page { Page, Position }
+import ./placement
 
 // Returns the position of each of the page's blocks.
 pub fn lay_out(page: Page) -> List<Position> {
@@ -22,7 +23,7 @@ pub fn lay_out(page: Page) -> List<Position> {
 
 // Returns each edge's level, which is how far down the page it is.
 fn place_edges(page_edges: [Edge]) -> List<Int> {
-  proved require edges.is_nested(page_edges)
+  proved require edges.is_paired(page_edges) and edges.is_nested(page_edges)
 
   var levels = List<Int>(), y = 0
   for group in edges.groups(page_edges) {
@@ -46,7 +47,7 @@ fn highest_level(bottom: Edge, levels: [Int]) -> Int {
 // the result is where the one below it begins.
 fn place_group(page_edges: [Edge], group: Group, start: Int, edit levels: List<Int>) -> Int {
   require levels.size == group.from and group.to <= page_edges.size
-  proved require edges.is_nested(page_edges)
+  proved require edges.is_paired(page_edges) and edges.is_nested(page_edges)
 
   claim levels.size == group.to and levels[..group.from] == old levels
 
@@ -63,11 +64,29 @@ fn place_group(page_edges: [Edge], group: Group, start: Int, edit levels: List<I
     if page_edges[at].twin >= group.to { levels[at] == result }
   }
 
+  // Every edge is where the rules put it, and so is the gap's bottom.
+  claim every at in group.from..group.to {
+    levels[at] == placement.level(page_edges, group, old levels, start, at)
+  }
+
+  claim result
+    == placement.gap_top(page_edges, old levels, start, group.to)
+      + placement.gap(page_edges, group.from, group.to)
+
   running = gaps.running_gaps(group.margins(page_edges))
+  prove every to in group.from..=group.to {
+    running[to - group.from] == placement.gap(page_edges, group.from, to)
+  }
 
   // First come the bottoms of blocks that began above the gap, and any empty blocks among them.
   var gap_top = start
   while levels.size < group.to and page_edges[levels.size].twin < group.to {
+    invariant group.from <= levels.size <= group.to and levels[..group.from] == old levels
+    invariant gap_top == placement.gap_top(page_edges, old levels, start, levels.size)
+    invariant every at in group.from..levels.size {
+      levels[at] == placement.level(page_edges, group, old levels, start, at)
+    }
+
     edge = page_edges[levels.size]
     if edge.twin < group.from {
       gap_top = max(gap_top, highest_level(edge, levels))
@@ -75,11 +94,17 @@ fn place_group(page_edges: [Edge], group: Group, start: Int, edit levels: List<I
     } else {
       // An empty block sits below the margins that come before its own bottom one. So does all that
       // is inside it.
+      prove edge.twin > levels.size
+      proof placement.level_inside(page_edges, group, old levels, start, levels.size)
       levels.grow_to(edge.twin + 1, gap_top + running[edge.twin - group.from])
     }
   }
 
   // The next block goes on below the gap, and the rest of the group is inside it.
+  proof if levels.size < group.to {
+    placement.level_inside(page_edges, group, old levels, start, levels.size)
+  }
+
   gap_bottom = gap_top + running[group.to - group.from]
   levels.grow_to(group.to, gap_bottom)
   gap_bottom

@@ -1,0 +1,68 @@
+// The rules for where a page's edges go, which layout.stet is proved to follow. They leave each
+// edge just one level. They use none of the layout's helpers, so a slip in one can't change them.
+import ./edges { Edge, Group }
+import ./gaps
+import ./page { Block }
+
+// The height of a block's own borders and padding.
+pub spec fn frame(block: Block) -> Int {
+  block.top.border + block.top.padding + block.bottom.padding + block.bottom.border
+}
+
+pub spec fn margins(page_edges: [Edge]) -> [i32] {
+  page_edges.map(edge => if edge.end is :top {
+    edge.block.top.margin
+  } else {
+    edge.block.bottom.margin
+  })
+}
+
+// The gap that the margins of the edges at from..to merge into.
+pub spec fn gap(page_edges: [Edge], from: Int, to: Int) -> Int {
+  require 0 <= from <= to <= page_edges.size
+
+  gaps.merged(margins(page_edges[from..to]))
+}
+
+// Where a gap begins, going by its edges before `to`. That's `start`, unless a block that ends in
+// it has to be held open, to leave room for its frame. `above` has the levels of the edges above
+// the gap.
+pub spec fn gap_top(page_edges: [Edge], above: [Int], start: Int, to: Int) -> Int {
+  require to <= page_edges.size
+
+  if to <= above.size { return start }
+  edge = page_edges[to - 1]
+  so_far = gap_top(page_edges, above, start, to - 1)
+  if edge.twin < above.size { max(so_far, above[edge.twin] + frame(edge.block)) } else { so_far }
+}
+
+// The level of one of a group's edges, if the solid thing above the group ends at `start`.
+pub spec fn level(page_edges: [Edge], group: Group, above: [Int], start: Int, at: Int) -> Int {
+  require group.from <= at < group.to <= page_edges.size
+
+  // A block that began above the gap has its bottom at the gap's top.
+  if page_edges[at].twin < group.from { return gap_top(page_edges, above, start, at + 1) }
+
+  // Any other edge goes with the outermost block around it that begins in the gap. If that's empty,
+  // it sits below the margins before its own bottom one, and otherwise below them all.
+  earlier = page_edges[group.from..at]
+  outer = group.from + (earlier.find_where(edge => edge.twin >= at) else earlier.size)
+  until = page_edges[outer].twin.clamp(group.from, group.to)
+  gap_top(page_edges, above, start, until) + gap(page_edges, group.from, until)
+}
+
+// All the edges in an outermost block that begins in the gap share its level.
+pub proof fn level_inside(page_edges: [Edge], group: Group, above: [Int], start: Int, outer: Int) {
+  require edges.is_nested(page_edges)
+  require above.size == group.from <= outer < group.to <= page_edges.size
+  require page_edges[outer].twin > outer
+  require every at in group.from..outer { page_edges[at].twin < outer }
+
+  spec until = min(page_edges[outer].twin, group.to)
+  spec end = min(page_edges[outer].twin + 1, group.to)
+  claim gap_top(page_edges, above, start, end) == gap_top(page_edges, above, start, outer)
+  claim every at in outer..end {
+    level(page_edges, group, above, start, at)
+      == gap_top(page_edges, above, start, outer) + gap(page_edges, group.from, until)
+  }
+}
