@@ -9,15 +9,32 @@ import ./placement
 pub fn lay_out(page: Page) -> List<Position> {
   claim result.size == page.blocks.size
 
+  // Every block's top and bottom are exactly where the rules put them.
+  spec all_edges = edges.of(page)
+  claim placement.is_placed(
+    all_edges,
+    edges.groups(all_edges),
+    placement.levels_in(all_edges, result),
+  )
+
   page_edges = edges.of(page)
   levels = place_edges(page_edges)
   var positions = List.filled(page.blocks.size, Position { top: 0, bottom: 0 })
   for at, edge in page_edges {
+    invariant positions.size == page.blocks.size
+    invariant every done in 0..at {
+      if page_edges[done].end is :top {
+        positions[page_edges[done].owner]
+          == Position { top: levels[done], bottom: levels[page_edges[done].twin] }
+      }
+    }
+
     if edge.end is :top {
       positions[edge.owner] = Position { top: levels[at], bottom: levels[edge.twin] }
     }
   }
 
+  prove placement.levels_in(page_edges, positions) == levels
   positions
 }
 
@@ -25,12 +42,26 @@ pub fn lay_out(page: Page) -> List<Position> {
 fn place_edges(page_edges: [Edge]) -> List<Int> {
   proved require edges.is_paired(page_edges) and edges.is_nested(page_edges)
 
+  claim result.size == page_edges.size
+  claim placement.is_placed(page_edges, edges.groups(page_edges), result)
+
+  groups = edges.groups(page_edges)
   var levels = List<Int>(), y = 0
-  for group in edges.groups(page_edges) {
+  for index, group in groups {
+    invariant levels.size == if index == 0 { 0 } else { groups[index - 1].to }
+    invariant if index == 0 {
+      y == 0
+    } else if index < groups.size {
+      y + placement.solid(page_edges[levels.size - 1], page_edges[levels.size])
+        == placement.start_after(page_edges, groups[..index], levels)
+    }
+
     if group.from > 0 {
       y += edges.solid_between(page_edges[group.from - 1], page_edges[group.from])
     }
 
+    spec (above, start) = (levels, y)
+    prove start == placement.start_after(page_edges, groups[..index], above)
     y = place_group(page_edges, group, y, edit levels)
   }
 

@@ -2,7 +2,56 @@
 // edge just one level. They use none of the layout's helpers, so a slip in one can't change them.
 import ./edges { Edge, Group }
 import ./gaps
-import ./page { Block }
+import ./page { Block, Position }
+
+// Whether every edge has the level that these rules give it.
+pub spec fn is_placed(page_edges: [Edge], groups: [Group], levels: [Int]) -> Bool {
+  every index, group in groups {
+    group.to <= min(page_edges.size, levels.size)
+      and is_group_placed(
+        page_edges,
+        group,
+        levels[..group.to],
+        start_after(page_edges, groups[..index], levels[..group.from]),
+      )
+  }
+}
+
+pub spec fn is_group_placed(page_edges: [Edge], group: Group, levels: [Int], start: Int) -> Bool {
+  require group.to == levels.size <= page_edges.size
+
+  every at in group.from..group.to {
+    levels[at] == level(page_edges, group, levels[..group.from], start, at)
+  }
+}
+
+// The level that these positions give each edge.
+pub spec fn levels_in(page_edges: [Edge], positions: [Position]) -> [Int] {
+  page_edges.map(edge => {
+    position = positions.get(edge.owner) else Position { top: 0, bottom: 0 }
+    if edge.end is :top { position.top } else { position.bottom }
+  })
+}
+
+// Where the solid thing below the last of these groups ends, and so where the next gap starts. The
+// first gap starts at the page's top.
+pub spec fn start_after(page_edges: [Edge], groups: [Group], levels: [Int]) -> Int {
+  last = groups.last() else return 0
+  if last.to >= page_edges.size { return 0 }  // No gap comes next.
+
+  above = levels.first_items(last.from)
+  start = start_after(page_edges, groups[..groups.size - 1], above)
+  gap_top(page_edges, above, start, last.to)
+    + gap(page_edges, last.from, last.to)
+    + solid(page_edges[last.to - 1], page_edges[last.to])
+}
+
+// The height of the borders, padding and text between two margins that follow one another.
+pub spec fn solid(above: Edge, below: Edge) -> Int {
+  (opened, closed) = (above.block, below.block)
+  (if above.end is :top { opened.top.border + opened.top.padding + opened.text } else { 0 })
+    + if below.end is :bottom { closed.bottom.padding + closed.bottom.border } else { 0 }
+}
 
 // The height of a block's own borders and padding.
 pub spec fn frame(block: Block) -> Int {
