@@ -41,6 +41,15 @@ pub spec fn is_paired(edges: [Edge]) -> Bool {
   }
 }
 
+// Twins are the top and then the bottom of the same block.
+pub spec fn twins_match(edges: [Edge]) -> Bool {
+  every at, edge in edges {
+    edge.twin < edges.size
+      and edges[edge.twin].block == edge.block
+      and (edge.end is :top) == (at < edge.twin)
+  }
+}
+
 // No block that has ended began on the other side of a block that's still open.
 spec fn none_cross(edges: [Edge], open: [Size]) -> Bool {
   (every later in 0..open.size {
@@ -88,7 +97,7 @@ pub fn of(page: Page) -> List<Edge> {
   claim result.size == 2 * page.blocks.size
   claim has_tops(result, page.blocks, page.blocks.size)
   claim every at in 0..result.size { belongs(result, page.blocks, at) }
-  claim is_paired(result) and is_nested(result)
+  claim is_paired(result) and twins_match(result) and is_nested(result)
 
   var edges = List<Edge>(), open = List<Size>()
   for owner, block in page.blocks {

@@ -17,6 +17,11 @@ pub fn lay_out(page: Page) -> List<Position> {
     placement.levels_in(all_edges, result),
   )
 
+  // No block is shorter than its own borders and padding.
+  claim every at, block in page.blocks {
+    result[at].bottom - result[at].top >= placement.frame(block)
+  }
+
   page_edges = edges.of(page)
   levels = place_edges(page_edges)
   var positions = List.filled(page.blocks.size, Position { top: 0, bottom: 0 })
@@ -40,15 +45,20 @@ pub fn lay_out(page: Page) -> List<Position> {
 
 // Returns each edge's level, which is how far down the page it is.
 fn place_edges(page_edges: [Edge]) -> List<Int> {
+  proved require edges.twins_match(page_edges)
   proved require edges.is_paired(page_edges) and edges.is_nested(page_edges)
 
   claim result.size == page_edges.size
   claim placement.is_placed(page_edges, edges.groups(page_edges), result)
+  claim placement.has_room(page_edges, result)
 
   groups = edges.groups(page_edges)
   var levels = List<Int>(), y = 0
   for index, group in groups {
     invariant levels.size == if index == 0 { 0 } else { groups[index - 1].to }
+
+    // The groups so far follow the rules, and `y` is the bottom of the last one's gap.
+    invariant placement.is_placed(page_edges, groups[..index], levels)
     invariant if index == 0 {
       y == 0
     } else if index < groups.size {
@@ -61,8 +71,8 @@ fn place_edges(page_edges: [Edge]) -> List<Int> {
     }
 
     spec (above, start) = (levels, y)
-    prove start == placement.start_after(page_edges, groups[..index], above)
     y = place_group(page_edges, group, y, edit levels)
+    proof placement.room_is_kept(page_edges, group, levels, start)
   }
 
   levels

@@ -115,3 +115,34 @@ pub proof fn level_inside(page_edges: [Edge], group: Group, above: [Int], start:
       == gap_top(page_edges, above, start, outer) + gap(page_edges, group.from, until)
   }
 }
+
+// Each block that has ended has room for its own borders and padding.
+pub spec fn has_room(page_edges: [Edge], levels: [Int]) -> Bool {
+  levels.size <= page_edges.size and every at in 0..levels.size {
+    edge = page_edges[at]
+    if edge.twin < at { levels[at] - levels[edge.twin] >= frame(edge.block) }
+  }
+}
+
+pub proof fn room_is_kept(page_edges: [Edge], group: Group, levels: [Int], start: Int) {
+  require edges.is_paired(page_edges)
+    and edges.twins_match(page_edges)
+    and edges.is_nested(page_edges)
+  require group.to == levels.size <= page_edges.size
+  require every at in group.from + 1..group.to { solid(page_edges[at - 1], page_edges[at]) == 0 }
+  require is_group_placed(page_edges, group, levels, start)
+  require has_room(page_edges, levels[..group.from])
+
+  claim has_room(page_edges, levels)
+
+  // A block that begins and ends in one group has no borders or padding, and no height.
+  prove every at in group.from..group.to {
+    top = page_edges[at].twin
+    if group.from <= top < at {
+      frame(page_edges[at].block) == 0 and levels[at] == levels[top]
+    }
+  } by {
+    spec top = page_edges[at].twin
+    if group.from <= top < at { prove solid(page_edges[top], page_edges[top + 1]) == 0 }
+  }
+}
