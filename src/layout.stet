@@ -22,6 +22,29 @@ pub fn lay_out(page: Page) -> List<Position> {
     result[at].bottom - result[at].top >= placement.frame(block)
   }
 
+  // If a block and its first child each begin with a border, padding or text, the child's top
+  // margin is all there, inside its parent. No other margin changes it.
+  claim every at in 1..page.blocks.size {
+    (parent, child) = (page.blocks[at - 1], page.blocks[at])
+    if child.depth > parent.depth and placement.head(parent) > 0 and placement.head(child) > 0 {
+      result[at].top == result[at - 1].top + placement.head(parent) + child.top.margin
+    }
+  } by {
+    (parent, child) = (page.blocks[at - 1], page.blocks[at])
+    if child.depth > parent.depth and placement.head(parent) > 0 and placement.head(child) > 0 {
+      spec top = edges.top_index(page.blocks, at)
+      prove top - 1 == edges.top_index(page.blocks, at - 1)
+      prove edges.belongs(all_edges, page.blocks, top - 1)
+        and edges.belongs(all_edges, page.blocks, top)
+      placement.lone_margin_is_kept(
+        all_edges,
+        edges.groups(all_edges),
+        placement.levels_in(all_edges, result),
+        top,
+      )
+    }
+  }
+
   page_edges = edges.of(page)
   levels = place_edges(page_edges)
   var positions = List.filled(page.blocks.size, Position { top: 0, bottom: 0 })

@@ -48,10 +48,12 @@ pub spec fn start_after(page_edges: [Edge], groups: [Group], levels: [Int]) -> I
 
 // The height of the borders, padding and text between two margins that follow one another.
 pub spec fn solid(above: Edge, below: Edge) -> Int {
-  (opened, closed) = (above.block, below.block)
-  (if above.end is :top { opened.top.border + opened.top.padding + opened.text } else { 0 })
-    + if below.end is :bottom { closed.bottom.padding + closed.bottom.border } else { 0 }
+  (if above.end is :top { head(above.block) } else { 0 })
+    + if below.end is :bottom { below.block.bottom.padding + below.block.bottom.border } else { 0 }
 }
+
+// The height of what comes before a block's children.
+pub spec fn head(block: Block) -> Int { block.top.border + block.top.padding + block.text }
 
 // The height of a block's own borders and padding.
 pub spec fn frame(block: Block) -> Int {
@@ -145,4 +147,38 @@ pub proof fn room_is_kept(page_edges: [Edge], group: Group, levels: [Int], start
     spec top = page_edges[at].twin
     if group.from <= top < at { prove solid(page_edges[top], page_edges[top + 1]) == 0 }
   }
+}
+
+// A top margin that has something solid on both sides is a whole gap by itself.
+pub proof fn lone_margin_is_kept(page_edges: [Edge], groups: [Group], levels: [Int], at: Int) {
+  require edges.is_paired(page_edges)
+    and edges.twins_match(page_edges)
+    and edges.is_nested(page_edges)
+  require not groups.is_empty()
+    and groups[0].from == 0
+    and groups[groups.size - 1].to == page_edges.size
+  require every index in 1..groups.size { groups[index - 1].to == groups[index].from }
+  require is_placed(page_edges, groups, levels)
+  require every group in groups {
+    every inner in group.from + 1..group.to { solid(page_edges[inner - 1], page_edges[inner]) == 0 }
+  }
+
+  require 0 < at < page_edges.size
+  require page_edges[at - 1].end is :top and head(page_edges[at - 1].block) > 0
+  require page_edges[at].end is :top and head(page_edges[at].block) > 0
+
+  claim levels[at]
+    == levels[at - 1] + head(page_edges[at - 1].block) + page_edges[at].block.top.margin
+
+  spec index = groups.find_where(group => at <= group.to) else 0
+  prove groups[index].to == at
+  prove groups[index + 1].from == at and groups[index + 1].to == at + 1
+  spec from = groups[index].from
+  spec start = start_after(page_edges, groups[..index], levels[..from])
+  prove levels[..at][..from] == levels[..from] and levels[..at + 1][..at] == levels[..at]
+  prove levels[at - 1] == level(page_edges, groups[index], levels[..from], start, at - 1)
+  spec next = levels[at - 1] + head(page_edges[at - 1].block)
+  prove start_after(page_edges, groups[..index + 1], levels[..at]) == next
+  prove gap(page_edges, at, at + 1) == page_edges[at].block.top.margin
+  prove levels[at] == level(page_edges, groups[index + 1], levels[..at], next, at)
 }
