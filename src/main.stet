@@ -51,6 +51,14 @@ fn read_page(file: cli.FileOrDash) -> Page {
 }
 
 fn run(command: Command) -> Text {
+  // A report is of all that was found, on just the pages that were asked for.
+  claim before report.findings(pages, examples) {
+    command is :compare(asked)
+      and pages == asked.pages
+      and last survey.run(asked.seed, asked.pages, asked.blocks) returned found
+      and found == examples
+  }
+
   match command {
     :compare(options) =>
       report.findings(options.pages, survey.run(options.seed, options.pages, options.blocks))

@@ -28,3 +28,16 @@ test "each page that disagrees is counted once, under the example that it prunes
 }
 
 test "one block has too few margins to go wrong" { expect run(1, 500, 1).is_empty() }
+
+test "examples that tie are listed in the order that they were first seen" {
+  examples = run(1, 100, 12)
+  var ties = 0
+  for at in 1..examples.size {
+    if examples[at - 1].page_count != examples[at].page_count { continue }
+
+    expect examples[at - 1].first_page < examples[at].first_page
+    ties += 1
+  }
+
+  expect ties > 0
+}

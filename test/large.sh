@@ -26,8 +26,12 @@ for page in long deep generated; do
   "$PROGRAM" layout small | grep -qF 'The two versions disagree.'
 done
 
-# Every example from many pages still disagrees when it's saved and read back.
+# All of many pages are tried. The count came from running both versions on each, outside compare.
 "$PROGRAM" compare --pages 50000 > findings
+grep -qF '# Compared 50,000 pages. The two versions disagree on 19,258, ' findings
+test "$(tr -d , < findings | awk '/^# Example/ { pages += $5 } END { print pages }')" = 19258
+
+# Every example from them still disagrees when it's saved and read back.
 awk '/^# Example/ { file = "example" ++count } file { print > file }' findings
 test -f example10
 for example in example*; do
