@@ -2,7 +2,20 @@
 // of margins that adjoin, and follows them to a group. It calls none of the real code.
 import ./page { Block, Position, Side }
 
-type Margin = top(Int) | bottom(Int)
+// One of the margins of the block at that index.
+pub type Margin = top(Int) | bottom(Int)
+
+pub fn width_of(blocks: [Block], margin: Margin) -> Int {
+  match margin {
+    :top(at) => blocks[at].top.margin
+    :bottom(at) => blocks[at].bottom.margin
+  }
+}
+
+pub fn collapsed(widths: [Int]) -> Int {
+  (widths.filter(width => width > 0).max() else 0)
+    + (widths.filter(width => width < 0).min() else 0)
+}
 
 fn thickness(side: Side) -> Int { Int(side.border) + side.padding }
 
@@ -49,6 +62,31 @@ fn group_of(pairs: [(Margin, Margin)], margin: Margin) -> List<Margin> {
   group
 }
 
+fn margins_inside(blocks: [Block], parent: Int?) -> List<Margin> {
+  var margins = List<Margin>()
+  for at in children_of(blocks, parent) {
+    margins.push(:top(at))
+    margins.append(margins_inside(blocks, at))
+    margins.push(:bottom(at))
+  }
+
+  margins
+}
+
+// Returns each group of margins that collapse together, going down the page.
+pub fn groups(blocks: [Block]) -> List<List<Margin>> {
+  (pairs, margins) = (adjoining_pairs(blocks), margins_inside(blocks, none))
+  var found = List<List<Margin>>()
+  for margin in margins {
+    if found.any(group => group.has(margin)) { continue }
+
+    members = group_of(pairs, margin)
+    found.push(margins.filter(other => members.has(other)))
+  }
+
+  found
+}
+
 type Model { blocks: List<Block>, pairs: List<(Margin, Margin)> }
 
 fn Model.new(blocks: [Block]) -> Model { Model { blocks, pairs: adjoining_pairs(blocks) } }
@@ -56,13 +94,7 @@ fn Model.new(blocks: [Block]) -> Model { Model { blocks, pairs: adjoining_pairs(
 fn Model.collapses(self, a: Margin, b: Margin) -> Bool { group_of(@pairs, a).has(b) }
 
 fn Model.gap_at(self, margin: Margin) -> Int {
-  widths = group_of(@pairs, margin).map(member => match member {
-    :top(at) => Int(@blocks[at].top.margin)
-    :bottom(at) => Int(@blocks[at].bottom.margin)
-  })
-
-  (widths.filter(width => width > 0).max() else 0)
-    + (widths.filter(width => width < 0).min() else 0)
+  collapsed(group_of(@pairs, margin).map(member => width_of(@blocks, member)))
 }
 
 fn Model.with_bottom_border(self, at: Int) -> Model {

@@ -4,6 +4,7 @@ import ./edges
 import ./gaps
 import ./page { Page, Position }
 import ./page_file
+import ./placement
 import ./survey { Example }
 
 // Comments line up, unless a line is so long that it would push them all off the screen.
@@ -28,19 +29,39 @@ fn position_note(by_old: Position, by_new: Position) -> Text {
 
 fn span(position: Position) -> Text { "{position.top}..{position.bottom}" }
 
-// Margins of zero change nothing, so they're left out.
+// What's said of a group's margins. Those of zero change nothing, so they aren't listed, and one
+// that's left alone has nothing to merge with.
+spec fn note_on(margins: [i32]) -> [u8] {
+  listed = margins.filter(margin => margin != 0)
+  if listed.size < 2 { return [] }
+
+  "# Margins ".bytes
+    + listed.map(margin => signed_decimal(margin)).join(", ".bytes)
+    + " merge into ".bytes
+    + signed_decimal(gaps.merged(margins))
+    + ".\n".bytes
+}
+
 fn gap_notes(page: Page) -> Text {
+  // Every group has its note, in order, with the gap that the layout uses.
+  spec all_edges = edges.of(page)
+  claim result.bytes == edges.groups(all_edges)
+    .flat_map(group => note_on(placement.margins(all_edges[group.from..group.to])))
+
   page_edges = edges.of(page)
   var notes = ""
-  for group in edges.groups(page_edges) {
-    margins = group.margins(page_edges).filter(margin => margin != 0)
-    if margins.size < 2 { continue }
-
-    gap = gaps.running_gaps(margins)[margins.size]
-    notes.add("# Margins {margins.map(margin => "{margin}").join(", ")} merge into {gap}.\n")
-  }
-
+  for group in edges.groups(page_edges) { notes.add(gap_note(group.margins(page_edges))) }
   notes
+}
+
+fn gap_note(margins: [i32]) -> Text {
+  claim result.bytes == note_on(margins)
+
+  listed = margins.filter(margin => margin != 0)
+  if listed.size < 2 { return "" }
+
+  gap = gaps.running_gaps(margins)[margins.size]
+  "# Margins {listed.map(margin => "{margin}").join(", ")} merge into {gap}.\n"
 }
 
 pub fn verdict(comparison: Comparison) -> Text {
