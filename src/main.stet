@@ -80,12 +80,21 @@ fn run(command: Command) -> Text {
 }
 
 fn main() -> u8 {
+  // Once a command has its output, it either writes all of that and exits with 0, or exits with 3.
+  claim every run returned output {
+    result == 3 or (result == 0 and io.printed() == output.bytes)
+  }
+
+  claim if io.write_stdout failed _ { result == 3 }
+  claim if io.write_stdout returned _ { result == 0 }
+
   options = cli.read<Options>("margins") catch e { return cli.report(e) }
   output = run(options.command) catch e {
     return io.report(e.exit_code, "margins: {system.unquoted_line(e.message)}")
   }
 
-  io.with_stdout(add => add(output)) catch e {
+  io.write_stdout(output) catch e {
+    if e.reason is :closed { return 3 }  // A reader such as `head` has seen enough, so say nothing.
     return io.report(3, "margins: the output is incomplete: {e}")
   }
 

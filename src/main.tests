@@ -1,5 +1,5 @@
 // These tests run the real main, and the real Rust code, on a simulated machine.
-import server/scenarios { CommandResult, run_command, write_file }
+import server/scenarios { CommandResult, run_command, start_command, write_file }
 
 const article = """
   block padding-top=4
@@ -128,5 +128,16 @@ test "generate prints the page that an example came from" with scenarios {
 
     original = run_command("generate {number} {options}").stdout
     expect run_command("prune -", input: original).stdout.trim() == example.trim()
+  })
+}
+
+test "output that nobody is left to read is lost, and the exit code says so" with scenarios {
+  with_tool(() => {
+    tool = start_command("layout -")
+    tool.close_output()
+    tool.type_text(article)
+    tool.close_input()
+    expect tool.wait_for_exit(1s) == 3
+    expect tool.stderr() == ""
   })
 }

@@ -10,3 +10,15 @@ code=0
 "$PROGRAM" layout missing 2> err || code=$?
 test "$code" = 2
 grep -qF 'no such file or folder' err
+
+# Output is lost if the reader stops early, which is quiet, or if it can't be written at all.
+{ code=0; "$PROGRAM" generate 1 --blocks 100000 2> err || code=$?; echo "$code" > code; } | head -n 1 > out
+test "$(cat code)" = 3
+test ! -s err
+
+for command in 'compare --pages 6' 'generate 1' 'layout page' 'prune page'; do
+  code=0
+  "$PROGRAM" $command 1< page 2> err || code=$?
+  test "$code" = 3
+  grep -qF 'margins: the output is incomplete' err
+done
