@@ -141,3 +141,11 @@ test "output that nobody is left to read is lost, and the exit code says so" wit
     expect tool.stderr() == ""
   })
 }
+
+test "generate goes by its number and both of its options" with scenarios {
+  (number, seed, blocks): (Count, Int, Count) = each((1, 1, 12), (2000, -7, 300), (3, 9, 1))
+  with_tool(() => {
+    expect run_command("generate {number} --seed={seed} --blocks {blocks}")
+      == CommandResult { stdout: page_file.text_for(generate.numbered_page(seed, number, blocks)) }
+  })
+}

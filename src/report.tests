@@ -1,3 +1,4 @@
+import ./comparison { Mismatch }
 import ./css_model
 import ./old_engine { OldEngine }
 import ./page { Block }
@@ -53,4 +54,22 @@ test "comments line up with the longest line of up to 80 columns" {
   blocks = List.filled_by(36, at => block(text: 1, depth: at))
   columns = annotated(Comparison.of(Page { blocks })).lines().map(line => line.find('#'))
   expect columns[..35].all(column => column == 82) and columns[35] == 84
+}
+
+test "the findings have every example, in order, and the total of their pages" {
+  examples = List.filled_by(100, at => {
+    blocks = [block(top: i32(at + 1), bottom: -1), block(top: i32(at + 1))]
+    mismatch = Mismatch.find(Page { blocks }) else panic("the versions should disagree")
+    Example { mismatch, first_page: 1000 + at, page_count: 101 - at }
+  })
+
+  sections = findings(20_000, examples).split_text("\n\n").map(part => "{part}")
+  expect sections.size == 101
+  expect sections[0]
+    == "# Compared 20,000 pages. The two versions disagree on 5,150, pruned to 100 examples."
+  for at, section in sections[1..] {
+    expect section.lines()[0]
+      == "# Example {at + 1}, from {101 - at} pages, first seen on page {1000 + at}."
+    expect page_file.parse(section) == examples[at].mismatch.page()
+  }
 }
