@@ -70,9 +70,9 @@ pub spec fn top_index(blocks: [Block], owner: Int) -> Int {
   2 * owner - blocks[owner].depth
 }
 
-// Each of the first `count` blocks has a top edge in its place.
-pub spec fn has_tops(edges: [Edge], blocks: [Block], count: Int) -> Bool {
-  count <= blocks.size and every owner in 0..count {
+// Each block has a top edge in its place.
+pub spec fn has_tops(edges: [Edge], blocks: [Block]) -> Bool {
+  every owner in 0..blocks.size {
     at = top_index(blocks, owner)
     0 <= at < edges.size and edges[at].owner == owner and edges[at].end is :top
   }
@@ -95,7 +95,7 @@ pub spec fn belongs(edges: [Edge], blocks: [Block], at: Int) -> Bool {
 pub fn of(page: Page) -> List<Edge> {
   // Only one list meets all of these.
   claim result.size == 2 * page.blocks.size
-  claim has_tops(result, page.blocks, page.blocks.size)
+  claim has_tops(result, page.blocks)
   claim every at in 0..result.size { belongs(result, page.blocks, at) }
   claim is_paired(result) and twins_match(result) and is_nested(result)
 
