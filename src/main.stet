@@ -80,6 +80,8 @@ fn run(command: Command) -> Text {
 }
 
 fn main() -> u8 {
+  claim run called or cli.read<Options> failed _
+
   // Once a command has its output, it either writes all of that and exits with 0, or exits with 3.
   claim every run returned output {
     result == 3 or (result == 0 and io.printed() == output.bytes)
