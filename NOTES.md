@@ -18,6 +18,8 @@
 4. Every pruned example still makes the two versions disagree.
 5. Every generated page on which the versions disagree is pruned and reported, and no other is.
 6. No block is shorter than its own borders and padding.
+7. The old engine goes wrong only where three or more margins of mixed signs touch.
+8. A command whose output was lost never exits with 0.
 
 ## Other rules
 - An empty block sits where CSS 2.1 puts it: at its parent's top if their top margins merge, and
@@ -27,4 +29,5 @@
   isn't compared.
 - Pages that prune to the same example share one entry in the report. The commonest examples come
   first, and ties go to the one that was seen first.
+- Below a page, each group with two or more margins that aren't zero gets a note of its merged gap.
 - Pruning may move a margin to an earlier edge, so an example needn't be a part of its page.

@@ -35,7 +35,8 @@ pixels down the page.
 | `prune FILE` | Prunes a page of your own. |
 
 FILE can be `-`, as in `tmp/main generate 4 | tmp/main layout -`. The exit code is 0 whether or not
-the versions disagree, 1 if `prune` has nothing to prune, 2 for bad input and 3 if output was lost.
+the versions disagree, 1 if `prune` has nothing to prune, 2 for bad input and 3 if a command's
+output was lost. That includes a reader such as `head` stopping early, which gets no message.
 
 ## Pages
 
@@ -51,25 +52,46 @@ they're left out. Only margins can be negative.
 
 ## What's proved
 
+These hold for every run that finishes, and doesn't panic or run out of memory.
+
+**The new layout,** from a page that has been read to the positions of its blocks:
 - A merged gap is the group's largest positive margin plus its most negative one, with zero for
   either if it's absent. Reordering or repeating margins doesn't change it (src/gaps.stet).
-- Given a page's top and bottom edges in order, no group of margins reaches through padding, a
-  border or text, and nothing else splits one (src/edges.stet).
-- Given where a gap starts, the blocks that come below it begin exactly the merged gap lower. The one
-  exception is when a block that ends in the gap has to be held open (src/layout.stet).
+- Each block's two edges are listed in the order that they're met going down the page. No group of
+  margins reaches through padding, a border or text, and nothing else splits one (src/edges.stet).
+- Every block's top and bottom are exactly where the rules in src/placement.stet put them. Those say
+  where each gap starts and ends, where empty blocks sit, and when a block is held open. That they
+  are CSS's rules is only tested (src/layout.stet).
+- No block is shorter than its own borders and padding.
+- If a block and its first child each begin with a border, padding or text, the child begins exactly
+  its own top margin below that part of its parent.
+
+**The commands:**
+- `compare` tries each of the pages that were asked for, once, and prunes one exactly when the two
+  versions' answers differ. Each such page is counted once, under the example that it prunes to.
+  Each example has the number of its first page. The commonest come first, and a tie goes to the one
+  that was seen first (src/survey.stet). The report is handed that whole list, and the number of
+  pages that were tried (src/main.stet). Printing them is only tested.
+- The "Margins … merge into …" notes have a line for each group with two or more margins that aren't
+  zero, which lists them all and gives their merged gap (src/report.stet). Putting those notes below
+  their page is only tested.
+- Once a command has its output, it writes all of it and exits with 0, or the write fails and it
+  exits with 3 (src/main.stet).
 
 ## What's checked as it runs
 
-Every pruned example still makes the two versions disagree. Both are run on each page that pruning
-proposes, and it's proved that such a page counts as a mismatch exactly when their answers differ
-(src/comparison.stet).
+- Every pruned example still makes the two versions disagree. Both are run on each page that pruning
+  proposes, and it's proved that such a page counts as a mismatch exactly when their answers differ
+  (src/comparison.stet).
+- The Rust code returns one position for each block.
 
 ## What's only tested
 
-- Putting the edges in order, finding where each gap starts, placing empty blocks and bottom edges,
-  and holding a block open so that it's no shorter than its borders and padding. The whole layout is
-  compared with a slow model of CSS 2.1's rules, but hasn't been compared with a browser.
-- The Rust code. It agrees with the new layout when no margins have opposite signs.
-- That pruning ends, with a page that needs each of its blocks and lengths, and that `compare`
-  reports every mismatch.
-- Generating, reading and printing pages.
+- That the layout's rules are those of CSS 2.1. The whole layout is compared with a slow model of
+  them, but hasn't been compared with a browser.
+- The Rust code. It merges margins two at a time, and agrees with the new layout unless three or more
+  margins of mixed signs touch.
+- That pruning ends, with a page that needs each of its blocks and lengths.
+- Generating, reading and printing pages, the positions beside their blocks, and the report's
+  summary and headings.
+- Reading the command line, the rest of what each command does with it, and exit codes 1 and 2.
