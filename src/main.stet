@@ -87,6 +87,7 @@ fn main() -> u8 {
     result == 3 or (result == 0 and io.printed() == output.bytes)
   }
 
+  claim run never returned _ or io.write_stdout called
   claim if io.write_stdout failed _ { result == 3 }
   claim if io.write_stdout returned _ { result == 0 }
 
