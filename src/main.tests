@@ -68,6 +68,15 @@ test "prune prints a test case that layout can read back" with scenarios {
   })
 }
 
+test "a generated page that only just disagrees prunes to a tiny one too" with scenarios {
+  with_tool(() => {
+    original = run_command("generate 248274 --blocks 30").stdout
+    example = run_command("prune -", input: original).stdout
+    expect example.count("block") == 2
+    expect example.ends_with("# Margins 1, -1, 1 merge into 0.\n")
+  })
+}
+
 test "prune prints no test case if the versions agree" with scenarios {
   with_tool(() => {
     expect run_command("prune -", input: "block margin-top=5") == CommandResult {

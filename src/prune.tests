@@ -33,6 +33,18 @@ test "the longest margins are pruned too" {
   expect pruned(blocks) == [block(top: -1, bottom: 1), block(top: -1)]
 }
 
+// The last three margins merge into just enough to cancel the text, so the outer block is almost
+// held open by both versions. With any less text it would be, and they'd agree.
+test "a page is pruned even if it only just disagrees" {
+  lines = each(1, 50)
+  var blocks: List<Block> = [Block { bottom: Side { padding: 1 } }]
+  blocks.grow_by(lines, block(text: 1, depth: 1))
+  blocks.push(block(bottom: 1, depth: 1))
+  blocks.push(block(bottom: i32(-1001 - lines), depth: 2))
+  blocks.push(block(bottom: 1000, text: 1, depth: 3))
+  expect pruned(blocks) == [block(top: 1), block(top: -1, bottom: 1, depth: 1)]
+}
+
 // This asks the Rust code afresh, and uses the model in place of the new layout.
 fn disagree(blocks: [Block]) -> Bool { OldEngine.lay_out(blocks) != css_model.lay_out(blocks) }
 
