@@ -54,6 +54,11 @@ fn expect_well_pruned(page: Page) {
 
   small = prune(found else return).page()
   expect disagree(small.blocks) and small.blocks.size <= page.blocks.size
+
+  // It takes three margins to go wrong, and a pixel each is enough.
+  expect small.blocks.size <= 3
+  expect small.blocks.sum(kept => Length.all.sum(length => kept.get(length).abs())) == 3
+
   for at, kept in small.blocks {
     expect not disagree(small.without(at, at + 1).blocks)
     for length in Length.all.filter(length => kept.get(length) != 0) {
@@ -64,10 +69,28 @@ fn expect_well_pruned(page: Page) {
   }
 }
 
-test "a pruned page still disagrees, and needs each of its blocks and lengths" (
+test "a pruned page is tiny, still disagrees, and needs each of its blocks and lengths" (
   sketches: [Sketch],
   loose: [Block],
 ) {
   expect_well_pruned(page_of(sketches))
   expect_well_pruned(nested(loose))
+}
+
+// Two long margins that nearly cancel make the narrowest disagreements, since neither can be
+// shortened alone. This puts them at any two edges, in a block whose height they can use up.
+test "a page with long margins that nearly cancel is pruned just as well" (sketches: [Sketch; 2]) {
+  var blocks: List<Block> = [Block { bottom: Side { padding: 1 } }]
+  for inner in page_of(sketches).blocks { blocks.push(Block { ..inner, depth: inner.depth + 1 }) }
+
+  page = Page { blocks }
+  inner_edges = edges.of(page).filter(edge => edge.owner > 0)
+  for pushing in inner_edges {
+    pushed = with_length(page, pushing.owner, margin_at(pushing), 1000)
+    for pulling in inner_edges.filter(edge => edge != pushing) {
+      for excess in -2..=8 {
+        expect_well_pruned(with_length(pushed, pulling.owner, margin_at(pulling), -1000 - excess))
+      }
+    }
+  }
 }
