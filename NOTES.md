@@ -15,7 +15,8 @@
 2. Margins never merge through padding, a border or text.
 3. Margins with none of those between them always merge, even through empty blocks and between
    parents and children.
-4. Every pruned example still makes the two versions disagree.
+4. Every pruned example still makes the two versions disagree, and is tiny, however narrowly its
+   page disagreed.
 5. Every generated page on which the versions disagree is pruned and reported, and no other is.
 6. No block is shorter than its own borders and padding.
 7. The old engine goes wrong only where three or more margins of mixed signs touch.
@@ -30,4 +31,5 @@
 - Pages that prune to the same example share one entry in the report. The commonest examples come
   first, and ties go to the one that was seen first.
 - Below a page, each group with two or more margins that aren't zero gets a note of its merged gap.
-- Pruning may move a margin to an earlier edge, so an example needn't be a part of its page.
+- Pruning may move a margin to an earlier edge, or put a blank block in place of a block's bottom
+  border or padding, so an example needn't be a part of its page.

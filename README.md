@@ -91,7 +91,8 @@ These hold for every run that finishes, and doesn't panic or run out of memory.
   them, but hasn't been compared with a browser.
 - The Rust code. It merges margins two at a time, and agrees with the new layout unless three or more
   margins of mixed signs touch.
-- That pruning ends, with a page that needs each of its blocks and lengths.
+- That pruning ends, with a page of at most three blocks that needs each of them, and whose lengths
+  come to three pixels.
 - Generating, reading and printing pages, the positions beside their blocks, and the report's
   summary and headings.
 - Reading the command line, the rest of what each command does with it, and exit codes 1 and 2.

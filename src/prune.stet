@@ -1,11 +1,11 @@
 // Prunes a mismatch to a small test case. Each step proposes a simpler page and runs both versions
 // on it. Only a page on which they still disagree can be a Mismatch, so no other can be kept.
-import ./comparison { Mismatch }
+import ./comparison { Comparison, Mismatch }
 import ./edges { Edge }
-import ./page { Length, Page }
+import ./page { Block, Length, Page }
 
-// Every step that's kept removes a block, shortens a length or moves a margin up the page, so this
-// comes to an end.
+// Every step that's kept removes a block, trades one that has a barrier for a blank one, shortens a
+// length or moves a margin up the page, so this comes to an end.
 pub fn prune(take mismatch: Mismatch) -> Mismatch {
   var best = mismatch
   loop {
@@ -29,12 +29,36 @@ fn keep_if_mismatch(edit best: Mismatch, candidate: Page) -> Bool {
 fn remove_blocks(edit best: Mismatch) {
   var run = best.page().blocks.size
   while run > 1 {
+    unwrap(edit best)
     run = run.ceil_div(2)
     var from = 0
     while from < best.page().blocks.size {
       if not keep_if_mismatch(edit best, best.page().without(from, from + run)) { from += run }
     }
   }
+}
+
+// A block's bottom edge only shows a wrong gap above it if the block isn't held open, and that can
+// take everything inside it. A blank block below the same gap shows it whatever is above. So if the
+// first misplaced edge is a bottom, this keeps just what's in its block, followed by a blank one.
+fn unwrap(edit best: Mismatch) {
+  page_edges = edges.of(best.page())
+  at = page_edges.find_where(edge => is_misplaced(edge, best.comparison)) else return
+  outer = page_edges[at]
+  if outer.end is :top or outer.block.bottom.barrier() == 0 { return }
+
+  var blocks = page_edges[outer.twin + 1..at]
+    .filter(edge => edge.end is :top)
+    .map(edge => Block { ..edge.block, depth: edge.block.depth - outer.block.depth - 1 })
+  blocks.push(Block {})
+
+  // allow(slow-guard): laying the page out goes through all of its blocks anyway.
+  _ = keep_if_mismatch(edit best, Page { blocks })
+}
+
+fn is_misplaced(edge: Edge, comparison: Comparison) -> Bool {
+  (by_old, by_new) = (comparison.old_positions[edge.owner], comparison.new_positions[edge.owner])
+  if edge.end is :top { by_old.top != by_new.top } else { by_old.bottom != by_new.bottom }
 }
 
 fn shorten(edit best: Mismatch, at: Size, length: Length) {

@@ -20,7 +20,16 @@ test "$(grep -c "new 5001\.\.5001$" out)" = 5000
 "$PROGRAM" generate 1 --blocks 1000000 > generated
 test "$(wc -l < generated)" -gt 100000
 
-for page in long deep generated; do
+# The versions disagree by one pixel, and would agree without any one of 100,000 lines of text.
+awk 'BEGIN {
+  print "block padding-bottom=1"
+  for (i = 0; i < 100000; i++) print "  block text=1"
+  print "  block margin-bottom=1"
+  print "    block margin-bottom=-1100001"
+  print "      block text=1 margin-bottom=1000000"
+}' > narrow
+
+for page in long deep generated narrow; do
   "$PROGRAM" prune "$page" > small
   test "$(grep -c block small)" -le 3
   "$PROGRAM" layout small | grep -qF 'The two versions disagree.'
