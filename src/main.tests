@@ -151,6 +151,19 @@ test "output that nobody is left to read is lost, and the exit code says so" wit
   })
 }
 
+test "help is printed for the command that it's asked of" with scenarios {
+  asked = each("help prune", "prune --help", "prune -h")
+  expected = """
+    usage: margins prune FILE
+    cut a page on which they disagree down to a test case
+      -h, --help
+
+    """
+  with_tool(() => {
+    expect run_command(asked) == CommandResult { stdout: expected }
+  })
+}
+
 test "generate goes by its number and both of its options" with scenarios {
   (number, seed, blocks): (Count, Int, Count) = each((1, 1, 12), (2000, -7, 300), (3, 9, 1))
   with_tool(() => {

@@ -16,7 +16,7 @@ grep -qF 'no such file or folder' err
 test "$(cat code)" = 3
 test ! -s err
 
-for command in 'compare --pages 6' 'generate 1' 'layout page' 'prune page'; do
+for command in 'compare --pages 6' 'generate 1' 'layout page' 'prune page' --help 'help prune'; do
   code=0
   "$PROGRAM" $command 1< page 2> err || code=$?
   test "$code" = 3
