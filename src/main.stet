@@ -87,6 +87,10 @@ fn main() -> u8 {
     result == 3 or (result == 0 and io.printed() == output.bytes)
   }
 
+  // Whatever was asked for, 0 means that the answer was written, and nothing else ends the program.
+  claim Exit.quit never called
+  claim if result == 0 { io.write_stdout returned _ }
+
   claim run never returned _ or io.write_stdout called
   claim if io.write_stdout failed _ { result == 3 }
   claim if io.write_stdout returned _ { result == 0 }
