@@ -20,7 +20,7 @@
 5. Every generated page on which the versions disagree is pruned and reported, and no other is.
 6. No block is shorter than its own borders and padding.
 7. The old engine goes wrong only where three or more margins of mixed signs touch.
-8. A command whose output was lost never exits with 0.
+8. If any output was lost, even help, the exit code is 3.
 
 ## Other rules
 - An empty block sits where CSS 2.1 puts it: at its parent's top if their top margins merge, and

@@ -35,8 +35,8 @@ pixels down the page.
 | `prune FILE` | Prunes a page of your own. |
 
 FILE can be `-`, as in `tmp/main generate 4 | tmp/main layout -`. The exit code is 0 whether or not
-the versions disagree, 1 if `prune` has nothing to prune, 2 for bad input and 3 if a command's
-output was lost. That includes a reader such as `head` stopping early, which gets no message.
+the versions disagree, 1 if `prune` has nothing to prune, 2 for bad input and 3 if any output
+was lost. That includes a reader such as `head` stopping early, which gets no message.
 
 ## Pages
 
@@ -76,7 +76,8 @@ These hold for every run that finishes, and doesn't panic or run out of memory.
   zero, which lists them all and gives their merged gap (src/report.stet). Putting those notes below
   their page is only tested.
 - Once a command has its output, it writes all of it and exits with 0, or the write fails and it
-  exits with 3 (src/main.stet).
+  exits with 3. No command line, even one that asks for help, gives 0 without a write that succeeded
+  (src/main.stet).
 
 ## What's checked as it runs
 
@@ -95,4 +96,5 @@ These hold for every run that finishes, and doesn't panic or run out of memory.
   come to three pixels.
 - Generating, reading and printing pages, the positions beside their blocks, and the report's
   summary and headings.
-- Reading the command line, the rest of what each command does with it, and exit codes 1 and 2.
+- Reading the command line, the help's text, the rest of what each command does with it, and exit
+  codes 1 and 2.

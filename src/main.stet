@@ -95,11 +95,21 @@ fn main() -> u8 {
   claim if io.write_stdout failed _ { result == 3 }
   claim if io.write_stdout returned _ { result == 0 }
 
-  options = cli.read<Options>("margins") catch e { return cli.report(e) }
+  // Help is output like any other, so it's printed here.
+  options = cli.read<Options>("margins", prints_help: false) catch e {
+    if e.reason is not :help { return cli.report(e) }
+    return print(e.help.map(line => "{line.unquoted()}\n").join(""))
+  }
+
   output = run(options.command) catch e {
     return io.report(e.exit_code, "margins: {system.unquoted_line(e.message)}")
   }
 
+  print(output)
+}
+
+// Returns the exit code.
+fn print(output: Str) -> u8 {
   io.write_stdout(output) catch e {
     if e.reason is :closed { return 3 }  // A reader such as `head` has seen enough, so say nothing.
     return io.report(3, "margins: the output is incomplete: {e}")
