@@ -70,11 +70,14 @@ These hold for every run that finishes, and doesn't panic or run out of memory.
 - `compare` tries each of the pages that were asked for, once, and prunes one exactly when the two
   versions' answers differ. Each such page is counted once, under the example that it prunes to.
   Each example has the number of its first page. The commonest come first, and a tie goes to the one
-  that was seen first (src/survey.stet). The report is handed that whole list, and the number of
-  pages that were tried (src/main.stet). Printing them is only tested.
+  that was seen first (src/survey.stet). The output is always the report of that whole list, and of
+  the number of pages that were tried (src/main.stet). What the report says is only tested.
+- What `prune` shows is what it pruned from the page that it read, and the versions' answers for it
+  differ (src/main.stet).
 - The "Margins … merge into …" notes have a line for each group with two or more margins that aren't
   zero, which lists them all and gives their merged gap (src/report.stet). Putting those notes below
   their page is only tested.
+- The command that runs is the one that was read from the command line, with its options.
 - Once a command has its output, it writes all of it and exits with 0, or the write fails and it
   exits with 3. No command line, even one that asks for help, gives 0 without a write that succeeded
   (src/main.stet).

@@ -59,6 +59,21 @@ fn run(command: Command) -> Text {
       and found == examples
   }
 
+  claim if command is :compare(_) {
+    succeeds and last report.findings returned text and text == result
+  }
+
+  // What `prune` shows is a page that was pruned from the one it read, and still disagrees.
+  claim if succeeds and command is :prune(_) {
+    last read_page returned page
+      and last prune.prune(found) returned pruned
+      and found.comparison.page == page
+      and last report.annotated(shown) returned text
+      and shown == pruned.comparison
+      and shown.old_positions != shown.new_positions
+      and text == result
+  }
+
   match command {
     :compare(options) =>
       report.findings(options.pages, survey.run(options.seed, options.pages, options.blocks))
@@ -81,6 +96,9 @@ fn run(command: Command) -> Text {
 
 fn main() -> u8 {
   claim run called or cli.read<Options> failed _
+  claim before run(command) {
+    last cli.read<Options> returned asked and asked.command == command
+  }
 
   // Once a command has its output, it either writes all of that and exits with 0, or exits with 3.
   claim every run returned output {
