@@ -8,6 +8,9 @@
 - **Can negative margins turn a block inside out?** The spec is silent. As in CSS 2.1, they can't: a
   block is at least as tall as its own borders and padding. Where that holds a block's bottom edge
   down, the edge is lower than the merged gap alone would put it, and what follows starts from there.
+- **Is a page with no blocks an error?** The spec is silent. Here it's a page, on which the versions
+  agree. So `layout -` says that they agree after a command that failed and piped it nothing, and so
+  does a file whose lines end in CR alone, if it begins with a comment. It could be refused instead.
 
 ## Rules that must always hold
 1. A merged gap is the group's largest positive margin plus its most negative one, with zero

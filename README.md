@@ -36,7 +36,8 @@ pixels down the page.
 
 FILE can be `-`, as in `tmp/main generate 4 | tmp/main layout -`. The exit code is 0 whether or not
 the versions disagree, 1 if `prune` has nothing to prune, 2 for bad input and 3 if any output
-was lost. That includes a reader such as `head` stopping early, which gets no message.
+was lost. That includes a reader such as `head` stopping early, which gets no message. If the Rust
+half dies, the command prints no results, and exits with 101.
 
 ## Pages
 
