@@ -54,6 +54,28 @@ test "a page that can't be read is refused" with scenarios {
   })
 }
 
+test "a comment ends with its line, even at a CR alone" with scenarios {
+  expected = """
+    block margin-top=20 margin-bottom=-15  # both 20..20
+    block margin-top=12                    # old 12..12, new 5..5
+    # Margins 20, -15, 12 merge into 5.
+    # The two versions disagree.
+
+    """
+  with_tool(() => {
+    write_file("page", "block margin-top=20 margin-bottom=-15 # intro\rblock margin-top=12\r")
+    expect run_command("layout page") == CommandResult { stdout: expected }
+  })
+}
+
+test "LF, CR LF and CR each count as one line end in an error" with scenarios {
+  mixed = "# A page.\r\nblock text=5\r\r\n  block text=3\nblock padding-top=-1\r"
+  with_tool(() => {
+    expect run_command("layout -", input: mixed)
+      == refusal("-: line 5: padding-top needs a whole number from 0 to 4294967295")
+  })
+}
+
 test "prune prints a test case that layout can read back" with scenarios {
   expected = """
     block margin-top=1 margin-bottom=-1  # both 1..1
