@@ -51,3 +51,54 @@ test "a wrong number is refused" {
 test "any text is read or refused, without a panic" (before: Text, after: Text) {
   _ = parse("{before}block {after}") catch bad { expect bad.message().starts_with("line ") }
 }
+
+table LineEnd | text: Str {
+  lf          | "\n"
+  cr_lf       | "\r\n"
+  cr          | "\r"
+}
+
+table Remark | text: Str {
+  nothing    | ""
+  spaces     | " \t"
+  bare       | "#"
+  words      | " # block text=1 # déjà vu"
+}
+
+data Line { block: Block?, remark: Remark, end: LineEnd }
+
+// Returns a file with these lines, and the page that it stands for.
+fn written(lines: [Line]) -> (Text, Page) {
+  page = nested(lines.filter_map(line => line.block))
+  var text = "", blocks_written = 0
+  for line in lines {
+    if line.block is not none {
+      text.add(line_for(page.blocks[blocks_written]))
+      blocks_written += 1
+    }
+
+    text.add(line.remark.text)
+    if line.end is :lf and text.ends_with("\r") { text.add(" ") }  // Or they'd be one CR LF.
+    text.add(line.end.text)
+  }
+
+  (text, page)
+}
+
+test "every block is read, with any comments and any mixture of line ends" (lines: [Line]) {
+  (text, page) = written(lines)
+  expect parse(text) == page
+  expect parse(text.trim_end()) == page
+  expect parse("\u{feff}{text}") == page
+}
+
+test "an error has its line's number, with any mixture of line ends" (
+  above: [Line],
+  end: LineEnd,
+  below: [Line],
+) {
+  expect parse("{written(above).0}div{end.text}{written(below).0}") fails BadLine {
+    number: above.size + 1,
+    problem: :not_a_block,
+  }
+}
