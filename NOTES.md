@@ -9,8 +9,8 @@
   block is at least as tall as its own borders and padding. Where that holds a block's bottom edge
   down, the edge is lower than the merged gap alone would put it, and what follows starts from there.
 - **Is a page with no blocks an error?** The spec is silent. Here it's a page, on which the versions
-  agree. So `layout -` says that they agree after a command that failed and piped it nothing, and so
-  does a file whose lines end in CR alone, if it begins with a comment. It could be refused instead.
+  agree. So `layout -` says that they agree after a command that failed and piped it nothing. It could
+  be refused instead.
 
 ## Rules that must always hold
 1. A merged gap is the group's largest positive margin plus its most negative one, with zero
@@ -24,6 +24,8 @@
 6. No block is shorter than its own borders and padding.
 7. The old engine goes wrong only where three or more margins of mixed signs touch.
 8. If any output was lost, even help, the exit code is 3.
+9. A page gives the same answer whichever line ends it uses. LF, CR LF and CR alone each count as
+   one, in an error's line number too.
 
 ## Other rules
 - An empty block sits where CSS 2.1 puts it: at its parent's top if their top margins merge, and

@@ -51,6 +51,8 @@ A block is a line, indented by two spaces more than its parent. It can have `mar
 text that comes before its children. Lengths are whole pixels that fit in 32 bits, and are zero if
 they're left out. Only margins can be negative.
 
+A line ends at LF, at CR LF or at CR alone, in any mixture.
+
 ## What's proved
 
 These hold for every run that finishes, and doesn't panic or run out of memory.

@@ -32,7 +32,7 @@ pub fn BadLine.message(self) -> Text {
 
 pub fn parse(text: Str) -> Page {
   var blocks = List<Block>()
-  for index, line in text.lines() {
+  for index, line in lines_of(text) {
     (code, _) = line.cut('#')
     if code.is_blank() { continue }
 
@@ -44,6 +44,16 @@ pub fn parse(text: Str) -> Page {
   }
 
   Page { blocks }
+}
+
+// A line ends at LF, at CR LF or at CR alone. `lines` only knows the first two.
+fn lines_of(text: Str) -> List<Str> {
+  var found = List<Str>()
+  for part in text.lines() {
+    for line in part.split('\r') { found.push(line) }
+  }
+
+  found
 }
 
 fn parse_block(line: Str, deepest: Int) -> Block {
