@@ -33,9 +33,6 @@ test "layout says when the versions agree" with scenarios {
     expect run_command("layout -", input: "block margin-top=-3 text=5") == CommandResult {
       stdout: "block margin-top=-3 text=5  # both -3..2\n# The two versions agree.\n",
     }
-
-    expect run_command("layout -", input: "")
-      == CommandResult { stdout: "# The two versions agree.\n" }
   })
 }
 
@@ -51,6 +48,17 @@ test "a page that can't be read is refused" with scenarios {
     expect run_command("layout binary") == refusal("binary: it isn't UTF-8 text")
     expect run_command("layout typo")
       == refusal("typo: line 2: padding-top needs a whole number from 0 to 4294967295")
+  })
+}
+
+test "a page with no blocks is refused" with scenarios {
+  command = each("layout", "prune")
+  text =
+    each("", "\u{feff}", " \r\n\r", "# Compared 1 page, and the two versions always agree.\n\n")
+  with_tool(() => {
+    write_file("page", text)
+    expect run_command("{command} page") == refusal("page: the page has no blocks")
+    expect run_command("{command} -", input: text) == refusal("-: the page has no blocks")
   })
 }
 
