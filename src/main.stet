@@ -45,6 +45,16 @@ Generate is cli.Cli
 type Refusal { exit_code: u8 = 2, message: Text }
 
 fn read_page(file: cli.FileOrDash) -> Page {
+  // No command gets a page without blocks, and any other page is passed on whole.
+  claim if succeeds { not result.blocks.is_empty() }
+  claim every page_file.parse returned page {
+    if page.blocks.is_empty() {
+      fails Refusal { exit_code: 2, .. }
+    } else {
+      succeeds and result == page
+    }
+  }
+
   bytes = io.reader_or_stdin(file.path()).read_all() catch e { fail Refusal { message: "{e}" } }
   text = bytes.utf8() else fail Refusal { message: "{file.text()}: it isn't UTF-8 text" }
   page_file.parse(text) catch e { fail Refusal { message: "{file.text()}: {e.message()}" } }

@@ -65,6 +65,9 @@ fn gap_note(margins: [i32]) -> Text {
 }
 
 pub fn verdict(comparison: Comparison) -> Text {
+  // With no blocks, the versions would "agree" without anything having been compared.
+  proved require not comparison.page.blocks.is_empty()
+
   "# The two versions {if comparison.is_mismatch() { "disagree" } else { "agree" }}.\n"
 }
 
