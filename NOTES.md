@@ -8,9 +8,6 @@
 - **Can negative margins turn a block inside out?** The spec is silent. As in CSS 2.1, they can't: a
   block is at least as tall as its own borders and padding. Where that holds a block's bottom edge
   down, the edge is lower than the merged gap alone would put it, and what follows starts from there.
-- **Is a page with no blocks an error?** The spec is silent. Here it's a page, on which the versions
-  agree. So `layout -` says that they agree after a command that failed and piped it nothing. It could
-  be refused instead.
 
 ## Rules that must always hold
 1. A merged gap is the group's largest positive margin plus its most negative one, with zero
@@ -26,6 +23,7 @@
 8. If any output was lost, even help, the exit code is 3.
 9. A page gives the same answer whichever line ends it uses. LF, CR LF and CR alone each count as
    one, in an error's line number too.
+10. A page with no blocks is refused, with exit code 2 and nothing on standard output.
 
 ## Other rules
 - An empty block sits where CSS 2.1 puts it: at its parent's top if their top margins merge, and

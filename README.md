@@ -51,7 +51,8 @@ A block is a line, indented by two spaces more than its parent. It can have `mar
 text that comes before its children. Lengths are whole pixels that fit in 32 bits, and are zero if
 they're left out. Only margins can be negative.
 
-A line ends at LF, at CR LF or at CR alone, in any mixture.
+A line ends at LF, at CR LF or at CR alone, in any mixture. A page with no blocks is bad input,
+even if it has comments or blank lines.
 
 ## What's proved
 
@@ -75,6 +76,8 @@ These hold for every run that finishes, and doesn't panic or run out of memory.
   Each example has the number of its first page. The commonest come first, and a tie goes to the one
   that was seen first (src/survey.stet). The output is always the report of that whole list, and of
   the number of pages that were tried (src/main.stet). What the report says is only tested.
+- `layout` and `prune` refuse a page with no blocks, and accept any other that has been read
+  (src/main.stet).
 - What `prune` shows is what it pruned from the page that it read, and the versions' answers for it
   differ (src/main.stet).
 - The "Margins … merge into …" notes have a line for each group with two or more margins that aren't

@@ -57,7 +57,12 @@ fn read_page(file: cli.FileOrDash) -> Page {
 
   bytes = io.reader_or_stdin(file.path()).read_all() catch e { fail Refusal { message: "{e}" } }
   text = bytes.utf8() else fail Refusal { message: "{file.text()}: it isn't UTF-8 text" }
-  page_file.parse(text) catch e { fail Refusal { message: "{file.text()}: {e.message()}" } }
+  page = page_file.parse(text) catch e { fail Refusal { message: "{file.text()}: {e.message()}" } }
+  if page.blocks.is_empty() {
+    fail Refusal { message: "{file.text()}: the page has no blocks" }
+  }
+
+  page
 }
 
 fn run(command: Command) -> Text {
