@@ -157,6 +157,14 @@ test "a count below one is refused" with scenarios {
   })
 }
 
+test "more than a million blocks are refused" with scenarios {
+  command = each("generate 1", "compare --pages 1")
+  with_tool(() => {
+    expect run_command("{command} --blocks 1000001")
+      == refusal("--blocks must be from 1 to 1000000 (see --help)")
+  })
+}
+
 test "generate prints the page that an example came from" with scenarios {
   options = each("", "--seed 7 --blocks 30")
   with_tool(() => {
