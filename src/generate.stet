@@ -5,8 +5,13 @@ import ./page { Block, Page, Side, deepest_after }
 
 pub type Count = Int where it >= 1
 
+// A page is held in memory, so a mistyped size mustn't get this far.
+pub type BlockCount = Int where 1 <= it <= 1_000_000
+
 // The page depends only on the arguments, so it can be made again without those before it.
-pub fn numbered_page(seed: Int, number: Int, most_blocks: Count) -> Page {
+pub fn numbered_page(seed: Int, number: Int, most_blocks: BlockCount) -> Page {
+  claim 1 <= result.blocks.size <= most_blocks
+
   var rng = random.stream(seed, number), blocks = List<Block>()
   for _ in 0..=rng.below(most_blocks) {
     var depth = deepest_after(blocks)

@@ -1,6 +1,6 @@
 // Compares the two versions on many generated pages, and prunes every mismatch.
 import ./comparison { Mismatch }
-import ./generate { Count }
+import ./generate { BlockCount, Count }
 import ./layout
 import ./old_engine { OldEngine }
 import ./page { Page }
@@ -44,7 +44,7 @@ spec fn Example.is_counted(self, tried: [Page?]) -> Bool {
 }
 
 // Tries the pages numbered from 1 to `pages`, and returns the commonest examples first.
-pub fn run(seed: Int, pages: Count, most_blocks: Count) -> List<Example> {
+pub fn run(seed: Int, pages: Count, most_blocks: BlockCount) -> List<Example> {
   // Each page is tried once, in order.
   claim try_page.calls.size == pages
   claim before try_page(page) {
