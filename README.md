@@ -34,6 +34,8 @@ pixels down the page.
 | `layout FILE` | Shows where both versions put a page's blocks. |
 | `prune FILE` | Prunes a page of your own. |
 
+`--blocks` may be from 1 to 1,000,000. A page that's read from a file has no limit.
+
 FILE can be `-`, as in `tmp/main generate 4 | tmp/main layout -`. The exit code is 0 whether or not
 the versions disagree, 1 if `prune` has nothing to prune, 2 for bad input and 3 if any output
 was lost. That includes a reader such as `head` stopping early, which gets no message. If the Rust

@@ -6,7 +6,8 @@ import ./page { Block, Page, Side, deepest_after }
 pub type Count = Int where it >= 1
 
 // A page is held in memory, so a mistyped size mustn't get this far.
-pub type BlockCount = Int where 1 <= it <= 1_000_000
+pub const block_limit = 1_000_000
+pub type BlockCount = Int where 1 <= it <= block_limit
 
 // The page depends only on the arguments, so it can be made again without those before it.
 pub fn numbered_page(seed: Int, number: Int, most_blocks: BlockCount) -> Page {

@@ -8,7 +8,7 @@ import cli
 import io
 import system
 import ./comparison { Comparison, Mismatch }
-import ./generate { Count }
+import ./generate { BlockCount, Count }
 import ./page { Page }
 import ./page_file
 import ./prune
@@ -28,14 +28,14 @@ const default_seed = 1
 const default_blocks = 12
 
 data Compare {
-  pages: Count = 1000,             // how many pages to try
-  seed: Int = default_seed,        // the same seed gives the same pages
-  blocks: Count = default_blocks,  // the most blocks on a page
+  pages: Count = 1000,                  // how many pages to try
+  seed: Int = default_seed,             // the same seed gives the same pages
+  blocks: BlockCount = default_blocks,  // the most blocks on a page
 }
 
 data Generate {
-  seed: Int = default_seed,        // the seed that compare was given
-  blocks: Count = default_blocks,  // the most blocks that compare was given
+  seed: Int = default_seed,             // the seed that compare was given
+  blocks: BlockCount = default_blocks,  // the most blocks that compare was given
 }
 
 Options is cli.Cli { command as "COMMAND" }
@@ -130,7 +130,7 @@ fn main() -> u8 {
 
   // Help is output like any other, so it's printed here.
   options = cli.read<Options>("margins", prints_help: false) catch e {
-    if e.reason is not :help { return cli.report(e) }
+    if e.reason is not :help { return cli.report(with_limit(e)) }
     return print(e.help.map(line => "{line.unquoted()}\n").join(""))
   }
 
@@ -139,6 +139,12 @@ fn main() -> u8 {
   }
 
   print(output)
+}
+
+// Of a number that's too long for an Int, cli would only say that it's "out of range".
+fn with_limit(take error: cli.Error) -> cli.Error {
+  if error.reason is not :invalid or error.name != "--blocks" { return error }
+  cli.invalid("margins", "--blocks must be from 1 to {generate.block_limit}")
 }
 
 // Returns the exit code.

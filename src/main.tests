@@ -159,9 +159,18 @@ test "a count below one is refused" with scenarios {
 
 test "more than a million blocks are refused" with scenarios {
   command = each("generate 1", "compare --pages 1")
+  blocks = each("1000001", "10000000000", "99999999999999999999")
   with_tool(() => {
-    expect run_command("{command} --blocks 1000001")
+    expect run_command("{command} --blocks {blocks}")
       == refusal("--blocks must be from 1 to 1000000 (see --help)")
+  })
+}
+
+test "the help gives the limit on --blocks" with scenarios {
+  command = each("generate", "compare")
+  with_tool(() => {
+    help = run_command("{command} --help").stdout
+    expect help.lines().any(line => line.contains("--blocks") and line.contains("(1 to 1000000)"))
   })
 }
 
@@ -203,7 +212,7 @@ test "help is printed for the command that it's asked of" with scenarios {
 }
 
 test "generate goes by its number and both of its options" with scenarios {
-  (number, seed, blocks): (Count, Int, Count) = each((1, 1, 12), (2000, -7, 300), (3, 9, 1))
+  (number, seed, blocks): (Count, Int, BlockCount) = each((1, 1, 12), (2000, -7, 300), (3, 9, 1))
   with_tool(() => {
     expect run_command("generate {number} --seed={seed} --blocks {blocks}")
       == CommandResult { stdout: page_file.text_for(generate.numbered_page(seed, number, blocks)) }

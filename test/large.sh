@@ -2,7 +2,8 @@
 # Runs the built program, $PROGRAM, on very long pages, a very deep one and many small ones.
 set -eu
 
-# A million empty blocks make one group, whose gap is far from what pairs give.
+# A million empty blocks make one group, whose gap is far from what pairs give. With its last
+# block, the page is longer than --blocks allows, which doesn't limit a file.
 awk 'BEGIN {
   for (i = 0; i < 1000000; i++) print "block margin-top=2147483647 margin-bottom=-2147483648"
   print "block margin-top=5 text=10"
@@ -19,6 +20,7 @@ test "$(grep -c "new 5001\.\.5001$" out)" = 5000
 
 "$PROGRAM" generate 1 --blocks 1000000 > generated
 test "$(wc -l < generated)" -gt 100000
+"$PROGRAM" compare --pages 1 --blocks 1000000 | grep -qF 'disagree on 1, pruned to 1 example.'
 
 # The versions disagree by one pixel, and would agree without any one of 100,000 lines of text.
 awk 'BEGIN {
