@@ -10,6 +10,7 @@ pub type Comparison {
   pub readonly new_positions: List<Position>,
 }
   claim @new_positions == layout.lay_out(@page)
+  claim @old_positions.size == @page.blocks.size and @new_positions.size == @page.blocks.size
 
 pub fn Comparison.of(page: Page) -> Comparison {
   claim result.page == page

@@ -78,6 +78,15 @@ fn run(command: Command) -> Text {
     succeeds and last report.findings returned text and text == result
   }
 
+  // What `layout` shows is the page that it read, and then the verdict on that whole page.
+  claim if succeeds and command is :layout(_) {
+    last read_page returned page
+      and last Comparison.of(page) returned compared
+      and last report.annotated(compared) returned text
+      and last report.verdict(compared) returned verdict
+      and result.bytes == text.bytes + verdict.bytes
+  }
+
   // What `prune` shows is a page that was pruned from the one it read, and still disagrees.
   claim if succeeds and command is :prune(_) {
     last read_page returned page

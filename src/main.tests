@@ -36,6 +36,26 @@ test "layout says when the versions agree" with scenarios {
   })
 }
 
+test "the versions disagree even if only an outer block's bottom differs" with scenarios {
+  page = """
+    block padding-bottom=1
+      block text=10 margin-bottom=20
+      block margin-top=-15 margin-bottom=12
+
+    """
+  expected = """
+    block padding-bottom=1                   # old 0..23, new 0..16
+      block text=10 margin-bottom=20         # both 0..10
+      block margin-top=-15 margin-bottom=12  # both 15..15
+    # Margins 20, -15, 12 merge into 5.
+    # The two versions disagree.
+
+    """
+  with_tool(() => {
+    expect run_command("layout -", input: page) == CommandResult { stdout: expected }
+  })
+}
+
 fn refusal(message: Str) -> CommandResult {
   CommandResult { exit_code: 2, stderr: "margins: {message}\n" }
 }

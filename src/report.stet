@@ -64,9 +64,24 @@ fn gap_note(margins: [i32]) -> Text {
   "# Margins {listed.map(margin => "{margin}").join(", ")} merge into {gap}.\n"
 }
 
+// Every block of the page has the same top in both versions, and the same bottom.
+spec fn is_agreed(comparison: Comparison) -> Bool {
+  every at in 0..comparison.page.blocks.size {
+    (by_old, by_new) = (comparison.old_positions[at], comparison.new_positions[at])
+    by_old.top == by_new.top and by_old.bottom == by_new.bottom
+  }
+}
+
 pub fn verdict(comparison: Comparison) -> Text {
   // With no blocks, the versions would "agree" without anything having been compared.
   proved require not comparison.page.blocks.is_empty()
+
+  claim result
+    == if is_agreed(comparison) {
+      "# The two versions agree.\n"
+    } else {
+      "# The two versions disagree.\n"
+    }
 
   "# The two versions {if comparison.is_mismatch() { "disagree" } else { "agree" }}.\n"
 }
