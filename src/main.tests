@@ -56,6 +56,29 @@ test "the versions disagree even if only an outer block's bottom differs" with s
   })
 }
 
+test "a block isn't marked as both if only its top differs" with scenarios {
+  page = """
+    block margin-top=20 margin-bottom=-15
+    block margin-top=12 text=10 padding-bottom=1
+      block margin-top=-20 margin-bottom=15
+      block margin-top=-12 text=30
+
+    """
+  expected = """
+    block margin-top=20 margin-bottom=-15         # both 20..20
+    block margin-top=12 text=10 padding-bottom=1  # old 12..41, new 5..41
+      block margin-top=-20 margin-bottom=15       # old 2..2, new -5..-5
+      block margin-top=-12 text=30                # both 10..40
+    # Margins 20, -15, 12 merge into 5.
+    # Margins -20, 15, -12 merge into -5.
+    # The two versions disagree.
+
+    """
+  with_tool(() => {
+    expect run_command("layout -", input: page) == CommandResult { stdout: expected }
+  })
+}
+
 fn refusal(message: Str) -> CommandResult {
   CommandResult { exit_code: 2, stderr: "margins: {message}\n" }
 }

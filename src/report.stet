@@ -12,10 +12,18 @@ const widest_aligned_line = 80
 
 // Returns the page with each block's position beside it, and its merged gaps below.
 pub fn annotated(comparison: Comparison) -> Text {
+  // Every block has its line, in order, with its own positions.
+  spec block_lines = comparison.page.blocks.map(block => page_file.line_for(block))
+  claim result.bytes
+    == with_notes(block_lines, aligned_width(block_lines), comparison)
+      + gap_notes(comparison.page).bytes
+
   lines = comparison.page.blocks.map(block => page_file.line_for(block))
-  width = lines.map(line => line.size).filter(size => size <= widest_aligned_line).max() else 0
+  width = aligned_width(lines)
   var text = ""
   for at, line in lines {
+    invariant text.bytes == with_notes(lines[..at], width, comparison)
+
     note = position_note(comparison.old_positions[at], comparison.new_positions[at])
     text.add("{line.pad_end(width)}  # {note}\n")
   }
@@ -23,7 +31,35 @@ pub fn annotated(comparison: Comparison) -> Text {
   text + gap_notes(comparison.page)
 }
 
+fn aligned_width(lines: [Text]) -> Int {
+  lines.map(line => line.size).filter(size => size <= widest_aligned_line).max() else 0
+}
+
+// The lines of a page's first blocks, each with its note.
+spec fn with_notes(lines: [Text], width: Int, comparison: Comparison) -> [u8] {
+  require lines.size <= comparison.page.blocks.size
+
+  line = lines.last() else return []
+  at = lines.size - 1
+  with_notes(lines[..at], width, comparison)
+    + line.bytes.pad_end(width, ' ')
+    + "  # ".bytes
+    + note_beside(comparison.old_positions[at], comparison.new_positions[at])
+    + "\n".bytes
+}
+
+// What's said of a block. It's only marked "both" if neither of its edges differs.
+spec fn note_beside(by_old: Position, by_new: Position) -> [u8] {
+  old_span = signed_decimal(by_old.top) + "..".bytes + signed_decimal(by_old.bottom)
+  new_span = signed_decimal(by_new.top) + "..".bytes + signed_decimal(by_new.bottom)
+  if by_old.top == by_new.top and by_old.bottom == by_new.bottom { return "both ".bytes + old_span }
+
+  "old ".bytes + old_span + ", new ".bytes + new_span
+}
+
 fn position_note(by_old: Position, by_new: Position) -> Text {
+  claim result.bytes == note_beside(by_old, by_new)
+
   if by_old == by_new { "both {span(by_new)}" } else { "old {span(by_old)}, new {span(by_new)}" }
 }
 
