@@ -150,6 +150,24 @@ test "a generated page that only just disagrees prunes to a tiny one too" with s
   })
 }
 
+test "a page that only just disagrees above a bottom border prunes to a tiny one" with scenarios {
+  page = "block border-bottom=1\n" + "  block text=1\n".repeat(6) + """
+      block margin-bottom=1
+        block margin-bottom=-107
+          block text=1 margin-bottom=100
+
+    """
+  expected = """
+    block margin-top=1                     # old 1..1, new 0..0
+      block margin-top=-1 margin-bottom=1  # old 1..1, new 0..0
+    # Margins 1, -1, 1 merge into 0.
+
+    """
+  with_tool(() => {
+    expect run_command("prune -", input: page) == CommandResult { stdout: expected }
+  })
+}
+
 test "prune prints no test case if the versions agree" with scenarios {
   with_tool(() => {
     expect run_command("prune -", input: "block margin-top=5") == CommandResult {

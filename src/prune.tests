@@ -77,10 +77,15 @@ test "a pruned page is tiny, still disagrees, and needs each of its blocks and l
   expect_well_pruned(nested(loose))
 }
 
+// Each kind of barrier that can hold a block's bottom edge open.
+fn each_barrier() -> Side {
+  each(Side { padding: 1 }, Side { border: 1 }, Side { border: 2, padding: 3 })
+}
+
 // Two long margins that nearly cancel make the narrowest disagreements, since neither can be
 // shortened alone. This puts them at any two edges, in a block whose height they can use up.
 test "a page with long margins that nearly cancel is pruned just as well" (sketches: [Sketch; 2]) {
-  var blocks: List<Block> = [Block { bottom: Side { padding: 1 } }]
+  var blocks: List<Block> = [Block { bottom: each_barrier() }]
   for inner in page_of(sketches).blocks { blocks.push(Block { ..inner, depth: inner.depth + 1 }) }
 
   page = Page { blocks }
@@ -93,4 +98,42 @@ test "a page with long margins that nearly cancel is pruned just as well" (sketc
       }
     }
   }
+}
+
+// Without negative margins, these blocks bring no disagreement of their own.
+fn without_negative_margins(page: Page) -> List<Block> {
+  page.blocks.map(drawn => Block {
+    ..drawn,
+    top: Side { ..drawn.top, margin: max(drawn.top.margin, 0) },
+    bottom: Side { ..drawn.bottom, margin: max(drawn.bottom.margin, 0) },
+  })
+}
+
+// The model is slow, so test/large.sh has the long pages of this kind.
+type TextHeights = List<u16> where it.size <= 20
+
+// Any block of a drawn page gets a barrier, and new contents whose last three margins just cancel
+// their height. So the versions differ by one pixel, which a shorter length anywhere inside hides.
+test "a page that only just disagrees is pruned, wherever that is and whatever is around it" (
+  above: [Sketch],
+  holder: Sketch,
+  lines: TextHeights,
+  below: [Sketch],
+) {
+  around = without_negative_margins(page_of(above + [holder] + below))
+  var blocks = copy around[..above.size + 1]
+  edit outer = blocks[above.size]
+  outer.bottom = Side { ..each_barrier(), margin: outer.bottom.margin }
+  (depth, height) = (outer.depth + 1, Int(outer.text) + lines.sum(line => Int(line)) + 1)
+
+  for line in lines { blocks.push(block(text: line, depth: depth)) }
+  blocks.push(block(bottom: 1, depth: depth))
+  blocks.push(block(bottom: i32(-100_000 - height), depth: depth + 1))
+  blocks.push(block(bottom: 100_000, text: 1, depth: depth + 2))
+  for later in around[above.size + 1..] {
+    blocks.push(Block { ..later, depth: min(later.depth, depth - 1) })
+  }
+
+  expect disagree(blocks)
+  expect_well_pruned(Page { blocks })
 }

@@ -30,8 +30,9 @@ awk 'BEGIN {
   print "    block margin-bottom=-1100001"
   print "      block text=1 margin-bottom=1000000"
 }' > narrow
+sed 's/padding-bottom/border-bottom/' narrow > bordered
 
-for page in long deep generated narrow; do
+for page in long deep generated narrow bordered; do
   "$PROGRAM" prune "$page" > small
   test "$(grep -c block small)" -le 3
   "$PROGRAM" layout small | grep -qF 'The two versions disagree.'
