@@ -45,6 +45,13 @@ Generate is cli.Cli
 type Refusal { exit_code: u8 = 2, message: Text }
 
 fn read_page(file: cli.FileOrDash) -> Page {
+  // The page is made from all that was read.
+  claim before page_file.parse(text) {
+    last io.Reader.read_all returned contents and contents == text.bytes
+  }
+
+  claim if succeeds { page_file.parse returned _ }
+
   // No command gets a page without blocks, and any other page is passed on whole.
   claim if succeeds { not result.blocks.is_empty() }
   claim every page_file.parse returned page {

@@ -31,6 +31,11 @@ pub fn BadLine.message(self) -> Text {
 }
 
 pub fn parse(text: Str) -> Page {
+  // No block is dropped. There's one for each line that has anything before its comment.
+  claim if succeeds {
+    result.blocks.size == lines_of(text).count(line => not line.cut('#').0.is_blank())
+  }
+
   var blocks = List<Block>()
   for index, line in lines_of(text) {
     (code, _) = line.cut('#')
@@ -48,6 +53,9 @@ pub fn parse(text: Str) -> Page {
 
 // A line ends at LF, at CR LF or at CR alone. `lines` only knows the first two.
 fn lines_of(text: Str) -> List<Str> {
+  // No line holds a line end, so a comment can't run on into the next one.
+  claim every line in result { not line.has('\n') and not line.has('\r') }
+
   var found = List<Str>()
   for part in text.lines() {
     for line in part.split('\r') { found.push(line) }
