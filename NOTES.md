@@ -1,13 +1,7 @@
 # Notes
 
 ## Open questions
-- **How much does the old engine get wrong?** The spec says that it merges margins two at a time
-  and mishandles mixed signs. Here that is its only fault. It does carry a merged margin through
-  parents and empty blocks, but as one number, so it goes wrong where those bring three or more
-  margins of mixed signs together.
-- **Can negative margins turn a block inside out?** The spec is silent. As in CSS 2.1, they can't: a
-  block is at least as tall as its own borders and padding. Where that holds a block's bottom edge
-  down, the edge is lower than the merged gap alone would put it, and what follows starts from there.
+None.
 
 ## Rules that must always hold
 1. A merged gap is the group's largest positive margin plus its most negative one, with zero
@@ -18,19 +12,24 @@
 4. Every pruned example still makes the two versions disagree, and is tiny, however narrowly its
    page disagreed.
 5. Every generated page on which the versions disagree is pruned and reported, and no other is.
-6. No block is shorter than its own borders and padding.
-7. The old engine goes wrong only where three or more margins of mixed signs touch.
+6. No block is shorter than its own borders and padding, whatever the negative margins inside it.
+7. The old engine's only fault is merging mixed signs in pairs. So it goes wrong only where three or
+   more margins of mixed signs touch.
 8. If any output was lost, even help, the exit code is 3.
 9. A page gives the same answer whichever line ends it uses. LF, CR LF and CR alone each count as
    one, in an error's line number too.
 10. A page with no blocks is refused, with exit code 2 and nothing on standard output.
+11. `layout` says that the versions agree only if the page has a block, every block in the file was
+    laid out, and each has the same top and bottom in both.
+12. A block is marked "both" only if its top and bottom are the same in the two versions. Otherwise
+    it shows each version's own.
 
 ## Other rules
 - An empty block sits where CSS 2.1 puts it: at its parent's top if their top margins merge, and
   otherwise where it would be if it had a bottom border.
 - The page's top is at 0, and is a barrier. Negative margins can put a block above it.
-- The versions disagree if any block's top or bottom edge differs. The space below the last block
-  isn't compared.
+- Where a block's own borders and padding hold its bottom edge down, that edge is lower than the
+  merged gap alone would put it, and what follows starts from there.
 - Pages that prune to the same example share one entry in the report. The commonest examples come
   first, and ties go to the one that was seen first.
 - Below a page, each group with two or more margins that aren't zero gets a note of its merged gap.

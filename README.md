@@ -56,6 +56,10 @@ they're left out. Only margins can be negative.
 A line ends at LF, at CR LF or at CR alone, in any mixture. A page with no blocks is bad input,
 even if it has comments or blank lines.
 
+The versions disagree if any block's top or bottom differs. The space below the last block isn't
+compared. To bring that gap into the comparison, add a bare `block`, with no indent, as the page's
+last line.
+
 ## What's proved
 
 These hold for every run that finishes, and doesn't panic or run out of memory.

@@ -79,6 +79,17 @@ test "a block isn't marked as both if only its top differs" with scenarios {
   })
 }
 
+test "the gap below the last block is only compared if a bare block follows it" with scenarios {
+  page = "block text=10 margin-bottom=20\nblock margin-top=-15 margin-bottom=12\n"
+  with_tool(() => {
+    expect run_command("layout -", input: page).stdout.ends_with("# The two versions agree.\n")
+
+    lines = run_command("layout -", input: "{page}block\n").stdout.lines().map(line => "{line}")
+    expect lines[2].ends_with("# old 22..22, new 15..15")
+    expect lines.last() == "# The two versions disagree."
+  })
+}
+
 fn refusal(message: Str) -> CommandResult {
   CommandResult { exit_code: 2, stderr: "margins: {message}\n" }
 }
