@@ -82,13 +82,20 @@ These hold for every run that finishes, and doesn't panic or run out of memory.
   Each example has the number of its first page. The commonest come first, and a tie goes to the one
   that was seen first (src/survey.stet). The output is always the report of that whole list, and of
   the number of pages that were tried (src/main.stet). What the report says is only tested.
-- `layout` and `prune` refuse a page with no blocks, and accept any other that has been read
-  (src/main.stet).
+- A generated page has from one block to the number that was asked for (src/generate.stet).
+- `layout` and `prune` parse all the text that they read, and each line that has anything before its
+  comment gives a block, or else the page is refused (src/page_file.stet). They refuse a page with
+  no blocks too (src/main.stet). Splitting the text into lines, and what's read from each, are only
+  tested.
+- `layout` prints the page that it read, and then says that the versions agree exactly when every
+  block has the same top and the same bottom in both (src/main.stet, src/report.stet).
 - What `prune` shows is what it pruned from the page that it read, and the versions' answers for it
   differ (src/main.stet).
-- The "Margins … merge into …" notes have a line for each group with two or more margins that aren't
-  zero, which lists them all and gives their merged gap (src/report.stet). Putting those notes below
-  their page is only tested.
+- Where `layout` or `prune` shows a page, every block has its line, in order. It's marked "both"
+  exactly when its top and bottom are the same in the two versions, and otherwise shows each
+  version's own (src/report.stet). How the block's lengths are written is only tested.
+- Below that, the "Margins … merge into …" notes have a line for each group with two or more margins
+  that aren't zero, which lists them all and gives their merged gap (src/report.stet).
 - The command that runs is the one that was read from the command line, with its options.
 - Once a command has its output, it writes all of it and exits with 0, or the write fails and it
   exits with 3. No command line, even one that asks for help, gives 0 without a write that succeeded
@@ -109,7 +116,7 @@ These hold for every run that finishes, and doesn't panic or run out of memory.
   margins of mixed signs touch.
 - That pruning ends, with a page of at most three blocks that needs each of them, and whose lengths
   come to three pixels.
-- Generating, reading and printing pages, the positions beside their blocks, and the report's
-  summary and headings.
-- Reading the command line, the help's text, the rest of what each command does with it, and exit
-  codes 1 and 2.
+- That a page gives the same answer whichever line ends it uses.
+- The rest of generating, reading and printing pages, and `compare`'s report.
+- Reading the command line, including the limit on `--blocks`, the help's text, the rest of what
+  each command does with it, and exit codes 1 and 2.
