@@ -88,5 +88,13 @@ pub fn run(seed: Int, pages: Count, most_blocks: BlockCount) -> List<Example> {
     example.page_count += 1
   }
 
-  examples.values().sorted_by(example => (-example.page_count, example.first_page))
+  found = examples.values()
+  prove every example in found { example.is_counted(outcomes()) }
+  prove every outcome in outcomes() {
+    if outcome is some(page) {
+      any example in found { example.page() == page }
+    }
+  }
+
+  found.sorted_by(example => (-example.page_count, example.first_page))
 }
