@@ -86,6 +86,7 @@ fn run(command: Command) -> Text {
   }
 
   // What `layout` shows is the page that it read, and then the verdict on that whole page.
+  claim if command is :layout(_) { succeeds or read_page failed _ }
   claim if succeeds and command is :layout(_) {
     last read_page returned page
       and last Comparison.of(page) returned compared
