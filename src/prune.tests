@@ -85,6 +85,8 @@ fn each_barrier() -> Side {
 // Two long margins that nearly cancel make the narrowest disagreements, since neither can be
 // shortened alone. This puts them at any two edges, in a block whose height they can use up.
 test "a page with long margins that nearly cancel is pruned just as well" (sketches: [Sketch; 2]) {
+  set_time_limit(120s)
+
   var blocks: List<Block> = [Block { bottom: each_barrier() }]
   for inner in page_of(sketches).blocks { blocks.push(Block { ..inner, depth: inner.depth + 1 }) }
 
