@@ -8,9 +8,11 @@ None.
    standing in for either if it's absent.
 2. Margins never merge through padding, a border or text.
 3. Margins with none of those between them always merge, even through empty blocks and between
-   parents and children.
-4. Every pruned example still makes the two versions disagree, and is tiny, however narrowly its
-   page disagreed.
+   parents and children, unless rule 14, 15 or 16 keeps them apart.
+4. Every pruned example, saved and read back, still makes the two versions disagree, and is tiny,
+   however narrowly its page disagreed. It has at most three blocks, and its lengths, heights
+   included, come to three pixels. It keeps `height`, `min-height` or `flow-root` only if the
+   versions would agree without that word.
 5. Every generated page on which the versions disagree is pruned and reported, and no other is.
 6. No block is shorter than its own borders and padding, whatever the negative margins inside it.
 7. The old engine's only fault is merging mixed signs in pairs. So it goes wrong only where three or
@@ -23,15 +25,27 @@ None.
     laid out, and each has the same top and bottom in both.
 12. A block is marked "both" only if its top and bottom are the same in the two versions. Otherwise
     it shows each version's own.
+13. A block with `height` has exactly that much content, or its `min-height` if that's larger, and
+    no block has less than its `min-height`, whatever is inside it.
+14. No margin inside a `flow-root` block merges with that block's own, or with any outside it.
+15. A block with `flow-root`, or with either height above zero, is never empty, so its top and
+    bottom margins never merge. Margins inside it that merge with its top one stop there.
+16. A block with `height` keeps its last child's bottom margin apart from its own, unless it's
+    empty. `height=0` doesn't stop a block from being empty.
 
 ## Other rules
 - An empty block sits where CSS 2.1 puts it: at its parent's top if their top margins merge, and
   otherwise where it would be if it had a bottom border.
 - The page's top is at 0, and is a barrier. Negative margins can put a block above it.
-- Where a block's own borders and padding hold its bottom edge down, that edge is lower than the
-  merged gap alone would put it, and what follows starts from there.
+- Where a block's own borders, padding and `min-height` hold its bottom edge down, that edge is lower
+  than the merged gap alone would put it, and what follows starts from there. Empty blocks at the
+  end of it don't move down with that edge.
+- The message for an unknown word lists every word that a block may have, including the two heights
+  and `flow-root`.
 - Pages that prune to the same example share one entry in the report. The commonest examples come
   first, and ties go to the one that was seen first.
 - Below a page, each group with two or more margins that aren't zero gets a note of its merged gap.
 - Pruning may move a margin to an earlier edge, or put a blank block in place of a block's bottom
-  border or padding, so an example needn't be a part of its page.
+  border, bottom padding or `flow-root`, so an example needn't be a part of its page.
+- With `--extended`, about one block in four has a height, a minimum or `flow-root`, and each mixture
+  of them is as likely as any other.
