@@ -35,8 +35,8 @@ fn children_of(blocks: [Block], parent: Int?) -> List<Int> {
 fn adjoining_pairs(blocks: [Block]) -> List<(Margin, Margin)> {
   var pairs = List<(Margin, Margin)>()
   for at, block in blocks {
-    is_open_above = thickness(block.top) == 0 and block.text == 0
-    is_open_below = thickness(block.bottom) == 0
+    is_open_above = thickness(block.top) == 0 and block.text == 0 and not block.is_flow_root
+    is_open_below = thickness(block.bottom) == 0 and not block.is_flow_root
     children = children_of(blocks, at)
     if is_open_above and children.first() is some(first) { pairs.push((:top(at), :top(first))) }
     if is_open_below and children.last() is some(last) { pairs.push((:bottom(last), :bottom(at))) }

@@ -18,8 +18,7 @@ pub fn Edge.margin(self) -> i32 {
   }
 }
 
-// The height of what's solid between this edge's margin and the next edge's. That's nothing if they
-// touch.
+// The height of what's solid between this edge's margin and the next edge's.
 pub fn solid_between(above: Edge, below: Edge) -> Int {
   under = if above.end is :top { above.block.top.barrier() + above.block.text } else { 0 }
   over = if below.end is :bottom { below.block.bottom.barrier() } else { 0 }
@@ -127,11 +126,20 @@ pub fn of(page: Page) -> List<Edge> {
 pub data Group { from: Size, to: Size } where from < to
 
 // A top margin has its block's border, padding and text below it, and a bottom margin has its
-// block's padding and border above it.
+// block's padding and border above it. A flow root counts as having padding on both sides.
 spec fn touch(above: Edge, below: Edge) -> Bool {
   (above.end is :bottom
       or (above.block.top.border == 0 and above.block.top.padding == 0 and above.block.text == 0))
     and (below.end is :top or (below.block.bottom.border == 0 and below.block.bottom.padding == 0))
+    and (above.end is :bottom or not above.block.is_flow_root)
+    and (below.end is :top or not below.block.is_flow_root)
+}
+
+// Whether anything keeps this edge's margin apart from the next edge's.
+fn is_barrier_between(above: Edge, below: Edge) -> Bool {
+  if solid_between(above, below) > 0 { return true }
+  if above.end is :top and above.block.is_flow_root { return true }
+  below.end is :bottom and below.block.is_flow_root
 }
 
 pub fn groups(edges: [Edge]) -> List<Group> {
@@ -145,7 +153,7 @@ pub fn groups(edges: [Edge]) -> List<Group> {
   claim every at in 1..result.size { result[at - 1].to == result[at].from }
   claim every group in result { group.to <= edges.size }
 
-  // No group has a border, padding or text inside it.
+  // No group has a barrier inside it.
   claim every group in result {
     every at in group.from + 1..group.to { touch(edges[at - 1], edges[at]) }
   }
@@ -158,7 +166,7 @@ pub fn groups(edges: [Edge]) -> List<Group> {
   var found = List<Group>(), from = 0
   for at, edge in edges {
     to = at + 1
-    if to == edges.size or solid_between(edge, edges[to]) > 0 {
+    if to == edges.size or is_barrier_between(edge, edges[to]) {
       found.push(Group { from, to })
       from = to
     }

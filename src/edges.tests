@@ -36,3 +36,11 @@ test "one pixel of border or padding is a barrier, on its own side only" {
   expect grouped_margins([Block { ..parent, bottom: Side { ..barrier, margin: 4 } }, child])
     == [[1, 2, 3], [4]]
 }
+
+test "a flow root is a barrier on both sides, even with nothing inside it" {
+  root = Block { ..block(top: 1, bottom: 4), is_flow_root: true }
+  after = block(top: 5, bottom: 6)
+  expect grouped_margins([root, block(top: 2, bottom: 3, depth: 1), after])
+    == [[1], [2, 3], [4, 5, 6]]
+  expect grouped_margins([root, after]) == [[1], [4, 5, 6]]
+}

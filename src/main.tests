@@ -90,6 +90,34 @@ test "the gap below the last block is only compared if a bare block follows it" 
   })
 }
 
+fn expect_layout(page: Str, expected: Str) {
+  with_tool(() => {
+    expect run_command("layout -", input: page) == CommandResult { stdout: "{expected}\n" }
+  })
+}
+
+test "a flow root keeps its children's margins in, and is never empty" with scenarios {
+  page = """
+    block text=10 margin-bottom=20
+    block flow-root margin-top=-8 margin-bottom=4
+      block margin-top=20 text=24 margin-bottom=12
+    block flow-root margin-top=16 margin-bottom=7
+    block margin-top=3 text=10
+    """
+  expected = """
+    block text=10 margin-bottom=20                  # both 0..10
+    block margin-top=-8 margin-bottom=4 flow-root   # both 22..78
+      block margin-top=20 text=24 margin-bottom=12  # both 42..66
+    block margin-top=16 margin-bottom=7 flow-root   # both 94..94
+    block margin-top=3 text=10                      # both 101..111
+    # Margins 20, -8 merge into 12.
+    # Margins 4, 16 merge into 16.
+    # Margins 7, 3 merge into 7.
+    # The two versions agree.
+    """
+  expect_layout(page, expected)
+}
+
 fn refusal(message: Str) -> CommandResult {
   CommandResult { exit_code: 2, stderr: "margins: {message}\n" }
 }

@@ -33,7 +33,8 @@ struct Measured {
 /// A block whose children are still being added, or the page itself.
 struct Container {
     top_margin: i64,
-    /// Until something solid is found, the children's margins merge into `top_margin`.
+    /// Until something solid is found, the children's margins merge into `top_margin`. A flow
+    /// root's top counts as solid.
     has_solid: bool,
     /// Where the last solid thing ended, measured from the container's top.
     filled: i64,
@@ -48,7 +49,8 @@ impl Container {
 
     fn open(block: &Block) -> Self {
         let filled = barrier(&block.top) + i64::from(block.text);
-        Self { top_margin: block.top.margin.into(), has_solid: filled > 0, filled, pending: 0 }
+        let has_solid = filled > 0 || block.is_flow_root;
+        Self { top_margin: block.top.margin.into(), has_solid, filled, pending: 0 }
     }
 
     /// Returns how far the child's top is below the container's.
@@ -69,7 +71,7 @@ impl Container {
     fn close(self, block: &Block) -> Measured {
         let below = barrier(&block.bottom);
         let own_margin = block.bottom.margin.into();
-        let (content_end, bottom_margin) = if below > 0 {
+        let (content_end, bottom_margin) = if below > 0 || block.is_flow_root {
             (self.filled + self.pending, own_margin)
         } else {
             (self.filled, merge(self.pending, own_margin))

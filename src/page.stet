@@ -10,6 +10,7 @@ pub data Block {
   top: Side = Side {},
   text: u32 = 0,  // The height of the block's own text, which comes before its children.
   bottom: Side = Side {},
+  is_flow_root: Bool = false,  // Whether it keeps the margins inside it apart from its own.
 }
 
 // Each of a block's lengths, from the top down.

@@ -1,10 +1,11 @@
 // Pages as text. Each block is a line, indented by two spaces for each block that it's inside:
 //
 //   block margin-top=20 padding-bottom=1  # A length that's left out is zero.
-//     block margin-top=-5 text=16
+//     block margin-top=-5 text=16 flow-root
 import ./page { Block, Length, Page, deepest_after }
 
 const indent = "  "
+const flow_root = "flow-root"
 
 pub type Problem =
   | bad_indent
@@ -12,6 +13,8 @@ pub type Problem =
   | unknown_length(Text)
   | repeated(Length)
   | bad_number(Length)
+  | repeated_flow_root
+  | flow_root_with_value
 
 pub data BadLine { number: Int, problem: Problem }
 
@@ -20,11 +23,13 @@ pub fn BadLine.message(self) -> Text {
     :bad_indent => "indent a block by two spaces more than the block that it's inside"
     :not_a_block => "expected the word block"
     :unknown_length(word) =>
-      "{word} isn't one of {Length.all.map(length => length.word).join(", ")}"
+      "{word} isn't one of {Length.all.map(length => length.word).join(", ")}, {flow_root}"
     :repeated(length) => "{length.word} is given twice"
     :bad_number(length) if length is :margin_top | :margin_bottom =>
       "{length.word} needs a whole number from {i32.min_value()} to {i32.max_value()}"
     :bad_number(length) => "{length.word} needs a whole number from 0 to {u32.max_value()}"
+    :repeated_flow_root => "{flow_root} is given twice"
+    :flow_root_with_value => "{flow_root} takes no value"
   }
 
   "line {@number}: {reason}"
@@ -77,6 +82,13 @@ fn parse_block(line: Str, deepest: Int) -> Block {
   var block = Block { depth }, given = List<Length>()
   for word in words[1..] {
     (name, digits) = word.cut('=')
+    if name == flow_root {
+      if digits is not none { fail Problem.flow_root_with_value }
+      if block.is_flow_root { fail Problem.repeated_flow_root }
+      block.is_flow_root = true
+      continue
+    }
+
     length =
       Length.all.first_where(known => known.word == name) else fail Problem.unknown_length(name)
     if given.has(length) { fail Problem.repeated(length) }
@@ -99,5 +111,6 @@ pub fn line_for(block: Block) -> Text {
     if pixels != 0 { line.add(" {length.word}={pixels}") }
   }
 
+  if block.is_flow_root { line.add(" {flow_root}") }
   line
 }

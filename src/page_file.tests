@@ -33,6 +33,13 @@ test "a wrong word is refused" {
   expect parse("block text=0 text=1") fails BadLine { problem: :repeated(:text), .. }
 }
 
+test "flow-root is a bare word, which is given once" {
+  expect parse("block flow-root text=1").blocks == [Block { text: 1, is_flow_root: true }]
+  expect parse("block flow-root flow-root") fails BadLine { problem: :repeated_flow_root, .. }
+  word = each("flow-root=", "flow-root=0", "flow-root=true")
+  expect parse("block {word}") fails BadLine { problem: :flow_root_with_value, .. }
+}
+
 test "a wrong number is refused" {
   word = each(
     "text",

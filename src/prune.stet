@@ -4,14 +4,15 @@ import ./comparison { Comparison, Mismatch }
 import ./edges { Edge }
 import ./page { Block, Length, Page }
 
-// Every step that's kept removes a block, trades one that has a barrier for a blank one, shortens a
-// length or moves a margin up the page, so this comes to an end.
+// Every step that's kept removes a block or a word, trades a block that has a barrier for a blank
+// one, shortens a length or moves a margin up the page, so this comes to an end.
 pub fn prune(take mismatch: Mismatch) -> Mismatch {
   var best = mismatch
   loop {
     before = copy best.page()
     remove_blocks(edit best)
     for at in 0..best.page().blocks.size {
+      remove_words(edit best, at)
       for length in Length.all { shorten(edit best, at, length) }
     }
 
@@ -45,7 +46,8 @@ fn unwrap(edit best: Mismatch) {
   page_edges = edges.of(best.page())
   at = page_edges.find_where(edge => is_misplaced(edge, best.comparison)) else return
   outer = page_edges[at]
-  if outer.end is :top or outer.block.bottom.barrier() == 0 { return }
+  has_barrier = outer.block.bottom.barrier() > 0 or outer.block.is_flow_root
+  if outer.end is :top or not has_barrier { return }
 
   var blocks = page_edges[outer.twin + 1..at]
     .filter(edge => edge.end is :top)
@@ -59,6 +61,14 @@ fn unwrap(edit best: Mismatch) {
 fn is_misplaced(edge: Edge, comparison: Comparison) -> Bool {
   (by_old, by_new) = (comparison.old_positions[edge.owner], comparison.new_positions[edge.owner])
   if edge.end is :top { by_old.top != by_new.top } else { by_old.bottom != by_new.bottom }
+}
+
+// Tries the block without each word that shortening can't take away.
+fn remove_words(edit best: Mismatch, at: Size) {
+  if best.page().blocks[at].is_flow_root {
+    plainer = Block { ..best.page().blocks[at], is_flow_root: false }
+    _ = keep_if_mismatch(edit best, with_block(best.page(), at, plainer))
+  }
 }
 
 fn shorten(edit best: Mismatch, at: Size, length: Length) {
@@ -96,8 +106,13 @@ fn margin_at(edge: Edge) -> Length {
 }
 
 fn with_length(page: Page, at: Size, length: Length, pixels: Int) -> Page {
+  block =
+    page.blocks[at].with_length(length, pixels) else panic("pruning never makes a length longer")
+  with_block(page, at, block)
+}
+
+fn with_block(page: Page, at: Size, block: Block) -> Page {
   var blocks = copy page.blocks
-  blocks[at] =
-    blocks[at].with_length(length, pixels) else panic("pruning never makes a length longer")
+  blocks[at] = block
   Page { blocks }
 }

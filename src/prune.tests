@@ -61,6 +61,10 @@ fn expect_well_pruned(page: Page) {
 
   for at, kept in small.blocks {
     expect not disagree(small.without(at, at + 1).blocks)
+    if kept.is_flow_root {
+      expect not disagree(with_block(small, at, Block { ..kept, is_flow_root: false }).blocks)
+    }
+
     for length in Length.all.filter(length => kept.get(length) != 0) {
       var blocks = copy small.blocks
       blocks[at] = kept.with_length(length, 0) else panic("any length can be zero")
@@ -69,7 +73,7 @@ fn expect_well_pruned(page: Page) {
   }
 }
 
-test "a pruned page is tiny, still disagrees, and needs each of its blocks and lengths" (
+test "a pruned page is tiny, still disagrees, and needs each of its blocks and words" (
   sketches: [Sketch],
   loose: [Block],
 ) {
@@ -77,9 +81,14 @@ test "a pruned page is tiny, still disagrees, and needs each of its blocks and l
   expect_well_pruned(nested(loose))
 }
 
-// Each kind of barrier that can hold a block's bottom edge open.
-fn each_barrier() -> Side {
-  each(Side { padding: 1 }, Side { border: 1 }, Side { border: 2, padding: 3 })
+// A block with each kind of barrier that can hold its bottom edge open.
+fn each_barrier() -> Block {
+  each(
+    Block { bottom: Side { padding: 1 } },
+    Block { bottom: Side { border: 1 } },
+    Block { bottom: Side { border: 2, padding: 3 } },
+    Block { is_flow_root: true },
+  )
 }
 
 // Two long margins that nearly cancel make the narrowest disagreements, since neither can be
@@ -87,7 +96,7 @@ fn each_barrier() -> Side {
 test "a page with long margins that nearly cancel is pruned just as well" (sketches: [Sketch; 2]) {
   set_time_limit(120s)
 
-  var blocks: List<Block> = [Block { bottom: each_barrier() }]
+  var blocks: List<Block> = [each_barrier()]
   for inner in page_of(sketches).blocks { blocks.push(Block { ..inner, depth: inner.depth + 1 }) }
 
   page = Page { blocks }
@@ -125,7 +134,9 @@ test "a page that only just disagrees is pruned, wherever that is and whatever i
   around = without_negative_margins(page_of(above + [holder] + below))
   var blocks = copy around[..above.size + 1]
   edit outer = blocks[above.size]
-  outer.bottom = Side { ..each_barrier(), margin: outer.bottom.margin }
+  barrier = each_barrier()
+  outer.bottom = Side { ..barrier.bottom, margin: outer.bottom.margin }
+  outer.is_flow_root = barrier.is_flow_root
   (depth, height) = (outer.depth + 1, Int(outer.text) + lines.sum(line => Int(line)) + 1)
 
   for line in lines { blocks.push(block(text: line, depth: depth)) }

@@ -15,6 +15,7 @@ pub data Sketch {
   top: SideSketch,
   text: Thickness,
   bottom: SideSketch,
+  flow_root: Thickness,
 }
 
 pub data SideSketch { margin: Int where -9 <= it <= 9, border: Thickness, padding: Thickness }
@@ -37,6 +38,7 @@ pub fn page_of(sketches: [Sketch]) -> Page {
       top: sketch.top.side(),
       text: pixels(sketch.text),
       bottom: sketch.bottom.side(),
+      is_flow_root: sketch.flow_root > 0,
     })
   }
 
