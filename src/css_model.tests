@@ -32,17 +32,39 @@ fn children_of(blocks: [Block], parent: Int?) -> List<Int> {
   children
 }
 
+fn is_open_above(block: Block) -> Bool {
+  thickness(block.top) == 0 and block.text == 0 and not block.is_flow_root
+}
+
+fn is_open_below(block: Block) -> Bool { thickness(block.bottom) == 0 and not block.is_flow_root }
+
+// Whether any children are all empty, with their margins merging with the block's top margin.
+fn is_hollow(blocks: [Block], at: Int) -> Bool {
+  is_open_above(blocks[at]) and children_of(blocks, at).all(child => is_empty_block(blocks, child))
+}
+
+fn is_empty_block(blocks: [Block], at: Int) -> Bool {
+  block = blocks[at]
+  is_open_below(block) and block.min_height == 0 and is_hollow(blocks, at)
+}
+
+fn adjoins_last_child(blocks: [Block], at: Int) -> Bool {
+  is_empty_block(blocks, at) or (is_open_below(blocks[at]) and not is_hollow(blocks, at))
+}
+
 fn adjoining_pairs(blocks: [Block]) -> List<(Margin, Margin)> {
   var pairs = List<(Margin, Margin)>()
   for at, block in blocks {
-    is_open_above = thickness(block.top) == 0 and block.text == 0 and not block.is_flow_root
-    is_open_below = thickness(block.bottom) == 0 and not block.is_flow_root
     children = children_of(blocks, at)
-    if is_open_above and children.first() is some(first) { pairs.push((:top(at), :top(first))) }
-    if is_open_below and children.last() is some(last) { pairs.push((:bottom(last), :bottom(at))) }
-    if is_open_above and is_open_below and children.is_empty() {
-      pairs.push((:top(at), :bottom(at)))
+    if is_open_above(block) and children.first() is some(first) {
+      pairs.push((:top(at), :top(first)))
     }
+
+    if adjoins_last_child(blocks, at) and children.last() is some(last) {
+      pairs.push((:bottom(last), :bottom(at)))
+    }
+
+    if is_empty_block(blocks, at) and children.is_empty() { pairs.push((:top(at), :bottom(at))) }
 
     siblings = children_of(blocks, parent_of(blocks, at))
     if siblings.first_where(other => other > at) is some(next) {
@@ -126,7 +148,8 @@ fn Model.place_children(self, parent: Int?, start: Int, edit positions: List<Pos
       content_bottom += @gap_at(:bottom(last))
     }
 
-    positions[at].bottom = max(content_bottom, content_top) + thickness(block.bottom)
+    content = max(content_bottom - content_top, Int(block.min_height))
+    positions[at].bottom = content_top + content + thickness(block.bottom)
     if not is_empty { y = positions[at].bottom }
   }
 

@@ -126,20 +126,32 @@ pub fn of(page: Page) -> List<Edge> {
 pub data Group { from: Size, to: Size } where from < to
 
 // A top margin has its block's border, padding and text below it, and a bottom margin has its
-// block's padding and border above it. A flow root counts as having padding on both sides.
-spec fn touch(above: Edge, below: Edge) -> Bool {
+// block's padding and border above it. A flow root counts as having padding on both sides. The
+// group that `above` is in begins at the edge `from`.
+pub spec fn touch(above: Edge, below: Edge, from: Int) -> Bool {
   (above.end is :bottom
       or (above.block.top.border == 0 and above.block.top.padding == 0 and above.block.text == 0))
     and (below.end is :top or (below.block.bottom.border == 0 and below.block.bottom.padding == 0))
     and (above.end is :bottom or not above.block.is_flow_root)
     and (below.end is :top or not below.block.is_flow_root)
+    and (below.end is :top or heights_allow(below.block, has_top_margin: below.twin >= from))
 }
 
-// Whether anything keeps this edge's margin apart from the next edge's.
-fn is_barrier_between(above: Edge, below: Edge) -> Bool {
+// Whether a block's heights let its bottom margin join the group above it. If its top margin is in
+// that group, the block would have to be empty.
+pub spec fn heights_allow(block: Block, has_top_margin: Bool) -> Bool {
+  not has_top_margin or block.min_height == 0
+}
+
+// Whether the group that began at the edge `from` ends between these two edges.
+fn is_barrier_between(above: Edge, below: Edge, from: Size) -> Bool {
   if solid_between(above, below) > 0 { return true }
   if above.end is :top and above.block.is_flow_root { return true }
-  below.end is :bottom and below.block.is_flow_root
+  if below.end is :top { return false }
+  if below.block.is_flow_root { return true }
+
+  // If the group has come all the way from this block's top, only a height stops it going through.
+  below.twin >= from and below.block.min_height > 0
 }
 
 pub fn groups(edges: [Edge]) -> List<Group> {
@@ -155,18 +167,18 @@ pub fn groups(edges: [Edge]) -> List<Group> {
 
   // No group has a barrier inside it.
   claim every group in result {
-    every at in group.from + 1..group.to { touch(edges[at - 1], edges[at]) }
+    every at in group.from + 1..group.to { touch(edges[at - 1], edges[at], group.from) }
   }
 
   // Nothing else ends a group.
   claim every group in result {
-    group.to == edges.size or not touch(edges[group.to - 1], edges[group.to])
+    group.to == edges.size or not touch(edges[group.to - 1], edges[group.to], group.from)
   }
 
   var found = List<Group>(), from = 0
   for at, edge in edges {
     to = at + 1
-    if to == edges.size or is_barrier_between(edge, edges[to]) {
+    if to == edges.size or is_barrier_between(edge, edges[to], from) {
       found.push(Group { from, to })
       from = to
     }

@@ -44,3 +44,10 @@ test "a flow root is a barrier on both sides, even with nothing inside it" {
     == [[1], [2, 3], [4, 5, 6]]
   expect grouped_margins([root, after]) == [[1], [4, 5, 6]]
 }
+
+test "a minimum only stops a group that would go right through its block" {
+  parent = Block { ..block(top: 1, bottom: 4), min_height: 1 }
+  expect grouped_margins([parent]) == [[1], [4]]
+  expect grouped_margins([parent, block(top: 2, bottom: 3, depth: 1)]) == [[1, 2, 3], [4]]
+  expect grouped_margins([parent, block(top: 2, bottom: 3, text: 1, depth: 1)]) == [[1, 2], [3, 4]]
+}

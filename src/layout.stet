@@ -101,10 +101,11 @@ fn place_edges(page_edges: [Edge]) -> List<Int> {
   levels
 }
 
-// The highest level that a bottom edge may have, since a block's content can't have a negative
-// height.
+// The highest level that a bottom edge may have, since a block's content can't be shorter than its
+// minimum, which is at least zero.
 fn highest_level(bottom: Edge, levels: [Int]) -> Int {
-  levels[bottom.twin] + bottom.block.top.barrier() + bottom.block.bottom.barrier()
+  block = bottom.block
+  levels[bottom.twin] + block.top.barrier() + block.min_height + block.bottom.barrier()
 }
 
 // Adds the levels of one group's edges. `start` is where the solid thing above the group ends, and

@@ -118,6 +118,27 @@ test "a flow root keeps its children's margins in, and is never empty" with scen
   expect_layout(page, expected)
 }
 
+test "empty children merge with one margin of a block with a minimum, not both" with scenarios {
+  page = """
+    block margin-top=5 min-height=10 margin-bottom=3
+      block margin-top=8 margin-bottom=30
+    block padding-top=1 min-height=10 margin-bottom=3
+      block margin-top=8 margin-bottom=30
+    block text=1
+    """
+  expected = """
+    block margin-top=5 margin-bottom=3 min-height=10   # both 30..40
+      block margin-top=8 margin-bottom=30              # both 30..30
+    block padding-top=1 margin-bottom=3 min-height=10  # both 43..54
+      block margin-top=8 margin-bottom=30              # both 52..52
+    block text=1                                       # both 84..85
+    # Margins 5, 8, 30 merge into 30.
+    # Margins 8, 30, 3 merge into 30.
+    # The two versions agree.
+    """
+  expect_layout(page, expected)
+}
+
 fn refusal(message: Str) -> CommandResult {
   CommandResult { exit_code: 2, stderr: "margins: {message}\n" }
 }

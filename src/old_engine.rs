@@ -76,11 +76,13 @@ impl Container {
         } else {
             (self.filled, merge(self.pending, own_margin))
         };
+        let above = barrier(&block.top);
+        let content = (content_end - above).max(block.min_height.into());
         Measured {
             top_margin: self.top_margin,
-            height: content_end.max(barrier(&block.top)) + below,
+            height: above + content + below,
             bottom_margin,
-            is_empty: !self.has_solid && below == 0,
+            is_empty: !self.has_solid && content == 0 && below == 0,
         }
     }
 }

@@ -10,10 +10,11 @@ pub data Block {
   top: Side = Side {},
   text: u32 = 0,  // The height of the block's own text, which comes before its children.
   bottom: Side = Side {},
+  min_height: u32 = 0,  // The least height of its content, which is all that's inside its padding.
   is_flow_root: Bool = false,  // Whether it keeps the margins inside it apart from its own.
 }
 
-// Each of a block's lengths, from the top down.
+// Each of a block's lengths, in the order that they're printed.
 pub table Length | word: Str {
   margin_top     | "margin-top"
   border_top     | "border-top"
@@ -22,6 +23,7 @@ pub table Length | word: Str {
   padding_bottom | "padding-bottom"
   border_bottom  | "border-bottom"
   margin_bottom  | "margin-bottom"
+  min_height     | "min-height"
 }
 
 pub fn Block.get(self, length: Length) -> Int {
@@ -33,6 +35,7 @@ pub fn Block.get(self, length: Length) -> Int {
     :padding_bottom => @bottom.padding
     :border_bottom => @bottom.border
     :margin_bottom => @bottom.margin
+    :min_height => @min_height
   }
 }
 
@@ -47,6 +50,7 @@ pub fn Block.with_length(self, length: Length, pixels: Int) -> Block? {
     :padding_bottom => block.bottom.padding = try u32.of(pixels)
     :border_bottom => block.bottom.border = try u32.of(pixels)
     :margin_bottom => block.bottom.margin = try i32.of(pixels)
+    :min_height => block.min_height = try u32.of(pixels)
   }
 
   block

@@ -33,6 +33,14 @@ test "a wrong word is refused" {
   expect parse("block text=0 text=1") fails BadLine { problem: :repeated(:text), .. }
 }
 
+test "a minimum of zero is the same as none, but still can't be given twice" {
+  expect text_for(parse("block min-height=0")) == "block\n"
+  expect parse("block min-height=0 min-height=1") fails BadLine {
+    problem: :repeated(:min_height),
+    ..,
+  }
+}
+
 test "flow-root is a bare word, which is given once" {
   expect parse("block flow-root text=1").blocks == [Block { text: 1, is_flow_root: true }]
   expect parse("block flow-root flow-root") fails BadLine { problem: :repeated_flow_root, .. }
@@ -48,6 +56,9 @@ test "a wrong number is refused" {
     "text=3px",
     "padding-top=-1",
     "text=4294967296",
+    "min-height",
+    "min-height=-1",
+    "min-height=4294967296",
     "margin-top=2147483648",
     "margin-bottom=-2147483649",
     "text=99999999999999999999",

@@ -78,15 +78,17 @@ pub spec fn gap(page_edges: [Edge], from: Int, to: Int) -> Int {
 }
 
 // Where a gap begins, going by its edges before `to`. That's `start`, unless a block that ends in
-// it has to be held open, to leave room for its frame. `above` has the levels of the edges above
-// the gap.
+// it has to be held open, to leave room for its frame and its minimum. `above` has the levels of
+// the edges above the gap.
 pub spec fn gap_top(page_edges: [Edge], above: [Int], start: Int, to: Int) -> Int {
   require to <= page_edges.size
 
   if to <= above.size { return start }
   edge = page_edges[to - 1]
   so_far = gap_top(page_edges, above, start, to - 1)
-  if edge.twin < above.size { max(so_far, above[edge.twin] + frame(edge.block)) } else { so_far }
+  if edge.twin >= above.size { return so_far }
+
+  max(so_far, above[edge.twin] + frame(edge.block) + edge.block.min_height)
 }
 
 // The level of one of a group's edges, if the solid thing above the group ends at `start`.

@@ -137,6 +137,7 @@ test "a page that only just disagrees is pruned, wherever that is and whatever i
   barrier = each_barrier()
   outer.bottom = Side { ..barrier.bottom, margin: outer.bottom.margin }
   outer.is_flow_root = barrier.is_flow_root
+  outer.min_height = 0  // One pixel of it would hide the disagreement.
   (depth, height) = (outer.depth + 1, Int(outer.text) + lines.sum(line => Int(line)) + 1)
 
   for line in lines { blocks.push(block(text: line, depth: depth)) }

@@ -15,6 +15,7 @@ pub data Sketch {
   top: SideSketch,
   text: Thickness,
   bottom: SideSketch,
+  min_height: Thickness,
   flow_root: Thickness,
 }
 
@@ -38,6 +39,7 @@ pub fn page_of(sketches: [Sketch]) -> Page {
       top: sketch.top.side(),
       text: pixels(sketch.text),
       bottom: sketch.bottom.side(),
+      min_height: 3 * pixels(sketch.min_height),
       is_flow_root: sketch.flow_root > 0,
     })
   }
