@@ -45,11 +45,13 @@ fn is_hollow(blocks: [Block], at: Int) -> Bool {
 
 fn is_empty_block(blocks: [Block], at: Int) -> Bool {
   block = blocks[at]
-  is_open_below(block) and block.min_height == 0 and is_hollow(blocks, at)
+  has_room = (block.height else 0) > 0 or block.min_height > 0
+  is_open_below(block) and not has_room and is_hollow(blocks, at)
 }
 
 fn adjoins_last_child(blocks: [Block], at: Int) -> Bool {
-  is_empty_block(blocks, at) or (is_open_below(blocks[at]) and not is_hollow(blocks, at))
+  if is_empty_block(blocks, at) { return true }
+  is_open_below(blocks[at]) and blocks[at].height is none and not is_hollow(blocks, at)
 }
 
 fn adjoining_pairs(blocks: [Block]) -> List<(Margin, Margin)> {
@@ -148,6 +150,7 @@ fn Model.place_children(self, parent: Int?, start: Int, edit positions: List<Pos
       content_bottom += @gap_at(:bottom(last))
     }
 
+    if block.height is some(height) { content_bottom = content_top + height }
     content = max(content_bottom - content_top, Int(block.min_height))
     positions[at].bottom = content_top + content + thickness(block.bottom)
     if not is_empty { y = positions[at].bottom }

@@ -138,9 +138,13 @@ pub spec fn touch(above: Edge, below: Edge, from: Int) -> Bool {
 }
 
 // Whether a block's heights let its bottom margin join the group above it. If its top margin is in
-// that group, the block would have to be empty.
+// that group, the block would have to be empty, and otherwise its content has to set its height.
 pub spec fn heights_allow(block: Block, has_top_margin: Bool) -> Bool {
-  not has_top_margin or block.min_height == 0
+  if has_top_margin {
+    block.min_height == 0 and (block.height is none or block.height == some(0))
+  } else {
+    block.height is none
+  }
 }
 
 // Whether the group that began at the edge `from` ends between these two edges.
@@ -150,8 +154,8 @@ fn is_barrier_between(above: Edge, below: Edge, from: Size) -> Bool {
   if below.end is :top { return false }
   if below.block.is_flow_root { return true }
 
-  // If the group has come all the way from this block's top, only a height stops it going through.
-  below.twin >= from and below.block.min_height > 0
+  // A group that has come all the way from this block's top goes through a height of zero too.
+  if below.twin >= from { below.block.least_content() > 0 } else { below.block.height is not none }
 }
 
 pub fn groups(edges: [Edge]) -> List<Group> {

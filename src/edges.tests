@@ -51,3 +51,13 @@ test "a minimum only stops a group that would go right through its block" {
   expect grouped_margins([parent, block(top: 2, bottom: 3, depth: 1)]) == [[1, 2, 3], [4]]
   expect grouped_margins([parent, block(top: 2, bottom: 3, text: 1, depth: 1)]) == [[1, 2], [3, 4]]
 }
+
+test "a height stops its last child's margin, unless it's zero and the block is empty" {
+  flat = Block { ..block(top: 1, bottom: 4), height: 0 }
+  (empty, solid) = (block(top: 2, bottom: 3, depth: 1), block(top: 2, bottom: 3, text: 1, depth: 1))
+  expect grouped_margins([flat, empty]) == [[1, 2, 3, 4]]
+  expect grouped_margins([flat, solid]) == [[1, 2], [3], [4]]
+  expect grouped_margins([Block { ..flat, text: 1 }, empty]) == [[1], [2, 3], [4]]
+  expect grouped_margins([Block { ..flat, height: 1 }, empty]) == [[1, 2, 3], [4]]
+  expect grouped_margins([Block { ..flat, min_height: 1 }, empty]) == [[1, 2, 3], [4]]
+}

@@ -20,7 +20,7 @@ test "pages have deep nesting, empty blocks, negative margins and each kind of l
   expect blocks.any(block => block.depth >= 4)
   expect blocks.any(block => block.top.margin < 0) and blocks.any(block => block.bottom.margin < 0)
   for length in Length.all {
-    expect blocks.any(block => block.get(length) > 0) == (length is not :min_height)
+    expect blocks.any(block => block.get(length) > 0) == (length is not :height | :min_height)
   }
 
   expect pages.any(page => layout.lay_out(page).any(position => position.top == position.bottom))

@@ -101,11 +101,11 @@ fn place_edges(page_edges: [Edge]) -> List<Int> {
   levels
 }
 
-// The highest level that a bottom edge may have, since a block's content can't be shorter than its
-// minimum, which is at least zero.
+// The highest level that a bottom edge may have, which leaves its block the least content that it
+// can have.
 fn highest_level(bottom: Edge, levels: [Int]) -> Int {
   block = bottom.block
-  levels[bottom.twin] + block.top.barrier() + block.min_height + block.bottom.barrier()
+  levels[bottom.twin] + block.top.barrier() + block.least_content() + block.bottom.barrier()
 }
 
 // Adds the levels of one group's edges. `start` is where the solid thing above the group ends, and
@@ -117,9 +117,12 @@ fn place_group(page_edges: [Edge], group: Group, start: Int, edit levels: List<I
   claim levels.size == group.to and levels[..group.from] == old levels
 
   // The gap is exactly the merged margins. It begins at `start`, unless a block that ends in it
-  // has to reach lower than that.
+  // has to reach lower than that, or has a height that its content overflows.
   spec gap = gaps.merged(group.margins(page_edges))
-  claim result >= start + gap
+  claim result >= start + gap or any at in group.from..group.to {
+    page_edges[at].twin < group.from and page_edges[at].block.height is not none
+  }
+
   claim result == start + gap or any at in group.from..group.to {
     page_edges[at].twin < group.from and result == highest_level(page_edges[at], old levels) + gap
   }
@@ -154,7 +157,8 @@ fn place_group(page_edges: [Edge], group: Group, start: Int, edit levels: List<I
 
     edge = page_edges[levels.size]
     if edge.twin < group.from {
-      gap_top = max(gap_top, highest_level(edge, levels))
+      highest = highest_level(edge, levels)
+      gap_top = if edge.block.height is none { max(gap_top, highest) } else { highest }
       levels.push(gap_top)
     } else {
       // An empty block sits below the margins that come before its own bottom one. So does all that

@@ -139,6 +139,95 @@ test "empty children merge with one margin of a block with a minimum, not both" 
   expect_layout(page, expected)
 }
 
+test "what follows a height starts from its bottom edge, whatever overflows" with scenarios {
+  page = """
+    block margin-top=10 height=30 padding-bottom=2 margin-bottom=5
+      block margin-top=16 text=50 margin-bottom=40
+    block height=20 margin-bottom=6
+      block text=8 margin-bottom=30
+    block margin-top=4 text=10
+    """
+  expected = """
+    block margin-top=10 padding-bottom=2 margin-bottom=5 height=30  # both 16..48
+      block margin-top=16 text=50 margin-bottom=40                  # both 16..66
+    block margin-bottom=6 height=20                                 # both 53..73
+      block text=8 margin-bottom=30                                 # both 53..61
+    block margin-top=4 text=10                                      # both 79..89
+    # Margins 10, 16 merge into 16.
+    # Margins 6, 4 merge into 6.
+    # The two versions agree.
+    """
+  expect_layout(page, expected)
+}
+
+test "a minimum lets its last child's margin out, and beats a smaller height" with scenarios {
+  page = """
+    block min-height=100 margin-bottom=5
+      block text=20 margin-bottom=16
+    block min-height=10 margin-bottom=5
+      block text=20 margin-bottom=16
+    block min-height=25 height=10 border-top=1
+      block text=4 margin-bottom=50
+    block text=1
+    """
+  expected = """
+    block margin-bottom=5 min-height=100        # both 0..100
+      block text=20 margin-bottom=16            # both 0..20
+    block margin-bottom=5 min-height=10         # both 116..136
+      block text=20 margin-bottom=16            # both 116..136
+    block border-top=1 height=10 min-height=25  # both 152..178
+      block text=4 margin-bottom=50             # both 153..157
+    block text=1                                # both 178..179
+    # Margins 16, 5 merge into 16.
+    # Margins 16, 5 merge into 16.
+    # The two versions agree.
+    """
+  expect_layout(page, expected)
+}
+
+test "margins merge through a height of zero only if the block is empty" with scenarios {
+  page = """
+    block text=10 margin-bottom=20
+    block min-height=0 height=0
+      block margin-top=-15
+    block margin-top=12 text=10 height=0 margin-bottom=3
+    block text=5
+    """
+  expected = """
+    block text=10 margin-bottom=20                        # both 0..10
+    block height=0                                        # both 15..15
+      block margin-top=-15                                # both 15..15
+    block margin-top=12 text=10 margin-bottom=3 height=0  # old 22..22, new 15..15
+    block text=5                                          # old 25..30, new 18..23
+    # Margins 20, -15, 12 merge into 5.
+    # The two versions disagree.
+    """
+  expect_layout(page, expected)
+}
+
+test "a height hides a wrong gap inside it, and a low minimum doesn't" with scenarios {
+  page = """
+    block flow-root height=40
+      block text=10 margin-bottom=20
+      block margin-top=-15 margin-bottom=12
+    block flow-root min-height=18
+      block text=10 margin-bottom=20
+      block margin-top=-15 margin-bottom=12
+    """
+  expected = """
+    block height=40 flow-root                # both 0..40
+      block text=10 margin-bottom=20         # both 0..10
+      block margin-top=-15 margin-bottom=12  # both 15..15
+    block min-height=18 flow-root            # old 40..62, new 40..58
+      block text=10 margin-bottom=20         # both 40..50
+      block margin-top=-15 margin-bottom=12  # both 55..55
+    # Margins 20, -15, 12 merge into 5.
+    # Margins 20, -15, 12 merge into 5.
+    # The two versions disagree.
+    """
+  expect_layout(page, expected)
+}
+
 fn refusal(message: Str) -> CommandResult {
   CommandResult { exit_code: 2, stderr: "margins: {message}\n" }
 }
@@ -151,6 +240,25 @@ test "a page that can't be read is refused" with scenarios {
     expect run_command("layout binary") == refusal("binary: it isn't UTF-8 text")
     expect run_command("layout typo")
       == refusal("typo: line 2: padding-top needs a whole number from 0 to 4294967295")
+  })
+}
+
+test "a wrong height or flow-root is refused, with its line" with scenarios {
+  (words, reason): (Text, Text) = each(
+    ("flow-root=1", "flow-root takes no value"),
+    ("flow-root flow-root", "flow-root is given twice"),
+    ("height=1 height=1", "height is given twice"),
+    ("height=-1", "height needs a whole number from 0 to 4294967295"),
+    ("min-height", "min-height needs a whole number from 0 to 4294967295"),
+    (
+      "max-height=1",
+      "max-height isn't one of margin-top, border-top, padding-top, text, padding-bottom, "
+        + "border-bottom, margin-bottom, height, min-height, flow-root",
+    ),
+  )
+  page = "block height=4294967295 min-height=0 flow-root\n  block {words}\n"
+  with_tool(() => {
+    expect run_command("layout -", input: page) == refusal("-: line 2: {reason}")
   })
 }
 
@@ -220,6 +328,22 @@ test "a page that only just disagrees above a bottom border prunes to a tiny one
   expected = """
     block margin-top=1                     # old 1..1, new 0..0
       block margin-top=-1 margin-bottom=1  # old 1..1, new 0..0
+    # Margins 1, -1, 1 merge into 0.
+
+    """
+  with_tool(() => {
+    expect run_command("prune -", input: page) == CommandResult { stdout: expected }
+  })
+}
+
+test "prune removes the heights and flow-root that a disagreement doesn't need" with scenarios {
+  page = """
+    block margin-top=20 margin-bottom=-15 height=0
+    block margin-top=12 text=10 height=7 min-height=30 flow-root
+    """
+  expected = """
+    block margin-top=1 margin-bottom=-1  # both 1..1
+    block margin-top=1                   # old 1..1, new 0..0
     # Margins 1, -1, 1 merge into 0.
 
     """

@@ -71,13 +71,15 @@ impl Container {
     fn close(self, block: &Block) -> Measured {
         let below = barrier(&block.bottom);
         let own_margin = block.bottom.margin.into();
-        let (content_end, bottom_margin) = if below > 0 || block.is_flow_root {
+        let keeps_margin_in = below > 0 || block.is_flow_root || block.height.is_some();
+        let (content_end, bottom_margin) = if keeps_margin_in {
             (self.filled + self.pending, own_margin)
         } else {
             (self.filled, merge(self.pending, own_margin))
         };
         let above = barrier(&block.top);
-        let content = (content_end - above).max(block.min_height.into());
+        let wanted = block.height.map_or(content_end - above, i64::from);
+        let content = wanted.max(block.min_height.into());
         Measured {
             top_margin: self.top_margin,
             height: above + content + below,

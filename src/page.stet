@@ -10,9 +10,13 @@ pub data Block {
   top: Side = Side {},
   text: u32 = 0,  // The height of the block's own text, which comes before its children.
   bottom: Side = Side {},
-  min_height: u32 = 0,  // The least height of its content, which is all that's inside its padding.
+  height: u32? = none,         // The height of its content, which is all that's inside its padding.
+  min_height: u32 = 0,         // The least height of that content, even if `height` is less.
   is_flow_root: Bool = false,  // Whether it keeps the margins inside it apart from its own.
 }
+
+// The least content that the block can have. If it has a height, it has exactly this much.
+pub fn Block.least_content(self) -> u32 { max(@height else 0, @min_height) }
 
 // Each of a block's lengths, in the order that they're printed.
 pub table Length | word: Str {
@@ -23,9 +27,16 @@ pub table Length | word: Str {
   padding_bottom | "padding-bottom"
   border_bottom  | "border-bottom"
   margin_bottom  | "margin-bottom"
+  height         | "height"
   min_height     | "min-height"
 }
 
+// A length of zero is the same as none, unless it's the height.
+pub fn Block.has(self, length: Length) -> Bool {
+  if length is :height { @height is not none } else { @get(length) != 0 }
+}
+
+// Returns zero for a length that the block doesn't have.
 pub fn Block.get(self, length: Length) -> Int {
   match length {
     :margin_top => @top.margin
@@ -35,6 +46,7 @@ pub fn Block.get(self, length: Length) -> Int {
     :padding_bottom => @bottom.padding
     :border_bottom => @bottom.border
     :margin_bottom => @bottom.margin
+    :height => @height else 0
     :min_height => @min_height
   }
 }
@@ -50,6 +62,7 @@ pub fn Block.with_length(self, length: Length, pixels: Int) -> Block? {
     :padding_bottom => block.bottom.padding = try u32.of(pixels)
     :border_bottom => block.bottom.border = try u32.of(pixels)
     :margin_bottom => block.bottom.margin = try i32.of(pixels)
+    :height => block.height = try u32.of(pixels)
     :min_height => block.min_height = try u32.of(pixels)
   }
 

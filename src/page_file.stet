@@ -1,6 +1,6 @@
 // Pages as text. Each block is a line, indented by two spaces for each block that it's inside:
 //
-//   block margin-top=20 padding-bottom=1  # A length that's left out is zero.
+//   block margin-top=20 padding-bottom=1  # Most lengths are zero if they're left out.
 //     block margin-top=-5 text=16 flow-root
 import ./page { Block, Length, Page, deepest_after }
 
@@ -107,8 +107,7 @@ pub fn text_for(page: Page) -> Text { page.blocks.map(block => "{line_for(block)
 pub fn line_for(block: Block) -> Text {
   var line = "{indent.repeat(block.depth)}block"
   for length in Length.all {
-    pixels = block.get(length)
-    if pixels != 0 { line.add(" {length.word}={pixels}") }
+    if block.has(length) { line.add(" {length.word}={block.get(length)}") }
   }
 
   if block.is_flow_root { line.add(" {flow_root}") }

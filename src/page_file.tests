@@ -33,6 +33,12 @@ test "a wrong word is refused" {
   expect parse("block text=0 text=1") fails BadLine { problem: :repeated(:text), .. }
 }
 
+test "the heights and flow-root are printed last, and a height of zero is printed" {
+  expect text_for(parse("block flow-root min-height=4294967295 height=0 margin-bottom=1"))
+    == "block margin-bottom=1 height=0 min-height=4294967295 flow-root\n"
+  expect parse("block height=0 height=0") fails BadLine { problem: :repeated(:height), .. }
+}
+
 test "a minimum of zero is the same as none, but still can't be given twice" {
   expect text_for(parse("block min-height=0")) == "block\n"
   expect parse("block min-height=0 min-height=1") fails BadLine {
@@ -56,6 +62,10 @@ test "a wrong number is refused" {
     "text=3px",
     "padding-top=-1",
     "text=4294967296",
+    "height",
+    "height=auto",
+    "height=-1",
+    "height=4294967296",
     "min-height",
     "min-height=-1",
     "min-height=4294967296",

@@ -78,8 +78,8 @@ pub spec fn gap(page_edges: [Edge], from: Int, to: Int) -> Int {
 }
 
 // Where a gap begins, going by its edges before `to`. That's `start`, unless a block that ends in
-// it has to be held open, to leave room for its frame and its minimum. `above` has the levels of
-// the edges above the gap.
+// it has a height, or has to be held open to leave room for its frame and its minimum. `above` has
+// the levels of the edges above the gap.
 pub spec fn gap_top(page_edges: [Edge], above: [Int], start: Int, to: Int) -> Int {
   require to <= page_edges.size
 
@@ -88,7 +88,9 @@ pub spec fn gap_top(page_edges: [Edge], above: [Int], start: Int, to: Int) -> In
   so_far = gap_top(page_edges, above, start, to - 1)
   if edge.twin >= above.size { return so_far }
 
-  max(so_far, above[edge.twin] + frame(edge.block) + edge.block.min_height)
+  without_content = above[edge.twin] + frame(edge.block)
+  held_open = without_content + edge.block.min_height
+  max(if edge.block.height is some(height) { without_content + height } else { so_far }, held_open)
 }
 
 // The level of one of a group's edges, if the solid thing above the group ends at `start`.

@@ -65,6 +65,11 @@ fn is_misplaced(edge: Edge, comparison: Comparison) -> Bool {
 
 // Tries the block without each word that shortening can't take away.
 fn remove_words(edit best: Mismatch, at: Size) {
+  if best.page().blocks[at].has(:height) {
+    plainer = Block { ..best.page().blocks[at], height: none }
+    _ = keep_if_mismatch(edit best, with_block(best.page(), at, plainer))
+  }
+
   if best.page().blocks[at].is_flow_root {
     plainer = Block { ..best.page().blocks[at], is_flow_root: false }
     _ = keep_if_mismatch(edit best, with_block(best.page(), at, plainer))

@@ -61,8 +61,8 @@ fn expect_well_pruned(page: Page) {
 
   for at, kept in small.blocks {
     expect not disagree(small.without(at, at + 1).blocks)
-    if kept.is_flow_root {
-      expect not disagree(with_block(small, at, Block { ..kept, is_flow_root: false }).blocks)
+    for plainer in [Block { ..kept, height: none }, Block { ..kept, is_flow_root: false }] {
+      expect plainer == kept or not disagree(with_block(small, at, plainer).blocks)
     }
 
     for length in Length.all.filter(length => kept.get(length) != 0) {
@@ -137,7 +137,8 @@ test "a page that only just disagrees is pruned, wherever that is and whatever i
   barrier = each_barrier()
   outer.bottom = Side { ..barrier.bottom, margin: outer.bottom.margin }
   outer.is_flow_root = barrier.is_flow_root
-  outer.min_height = 0  // One pixel of it would hide the disagreement.
+  outer.height = none  // Either height would hide the disagreement.
+  outer.min_height = 0
   (depth, height) = (outer.depth + 1, Int(outer.text) + lines.sum(line => Int(line)) + 1)
 
   for line in lines { blocks.push(block(text: line, depth: depth)) }

@@ -15,6 +15,7 @@ pub data Sketch {
   top: SideSketch,
   text: Thickness,
   bottom: SideSketch,
+  height: Thickness,  // Zero is a height too.
   min_height: Thickness,
   flow_root: Thickness,
 }
@@ -39,6 +40,7 @@ pub fn page_of(sketches: [Sketch]) -> Page {
       top: sketch.top.side(),
       text: pixels(sketch.text),
       bottom: sketch.bottom.side(),
+      height: u32.of(2 * sketch.height),
       min_height: 3 * pixels(sketch.min_height),
       is_flow_root: sketch.flow_root > 0,
     })
