@@ -10,8 +10,18 @@ pub const block_limit = 1_000_000
 pub type BlockCount = Int where 1 <= it <= block_limit
 
 // The page depends only on the arguments, so it can be made again without those before it.
-pub fn numbered_page(seed: Int, number: Int, most_blocks: BlockCount) -> Page {
+pub fn numbered_page(
+  seed: Int,
+  number: Int,
+  most_blocks: BlockCount,
+  extended: Bool = false,
+) -> Page {
   claim 1 <= result.blocks.size <= most_blocks
+
+  // Only an extended page has heights or flow roots.
+  claim extended or every block in result.blocks {
+    block.height is none and block.min_height == 0 and not block.is_flow_root
+  }
 
   var rng = random.stream(seed, number), blocks = List<Block>()
   for _ in 0..=rng.below(most_blocks) {
@@ -20,10 +30,23 @@ pub fn numbered_page(seed: Int, number: Int, most_blocks: BlockCount) -> Page {
 
     top = side(edit rng)
     text = sometimes(edit rng, 0.4, 40)
-    blocks.push(Block { depth, top, text, bottom: side(edit rng) })
+    var block = Block { depth, top, text, bottom: side(edit rng) }
+
+    // A plain page mustn't draw any more numbers, or every seed would give different pages.
+    if extended and rng.chance(0.25) { extend(edit rng, edit block) }
+    blocks.push(block)
   }
 
   Page { blocks }
+}
+
+// Gives the block a height, a minimum, a flow of its own, or any mixture of them. The heights are
+// near that of a few lines of text, so some are overflowed and some aren't filled.
+fn extend(edit rng: random.Rng, edit block: Block) {
+  mixture = rng.between(1, 7)  // A bit for each of the three.
+  if (mixture & 1) != 0 { block.height = sometimes(edit rng, 0.75, 60) }
+  if (mixture & 2) != 0 { block.min_height = u32(rng.between(1, 60)) }
+  block.is_flow_root = (mixture & 4) != 0
 }
 
 fn side(edit rng: random.Rng) -> Side {

@@ -1,5 +1,5 @@
-// margins compare [--pages N] [--seed N] [--blocks N]
-// margins generate NUMBER [--seed N] [--blocks N]
+// margins compare [--pages N] [--seed N] [--blocks N] [--extended]
+// margins generate NUMBER [--seed N] [--blocks N] [--extended]
 // margins layout FILE
 // margins prune FILE
 //
@@ -31,11 +31,13 @@ data Compare {
   pages: Count = 1000,                  // how many pages to try
   seed: Int = default_seed,             // the same seed gives the same pages
   blocks: BlockCount = default_blocks,  // the most blocks on a page
+  extended: Bool,                       // use height, min-height and flow-root too
 }
 
 data Generate {
   seed: Int = default_seed,             // the seed that compare was given
   blocks: BlockCount = default_blocks,  // the most blocks that compare was given
+  extended: Bool,                       // use height, min-height and flow-root too
 }
 
 Options is cli.Cli { command as "COMMAND" }
@@ -77,7 +79,7 @@ fn run(command: Command) -> Text {
   claim before report.findings(pages, examples) {
     command is :compare(asked)
       and pages == asked.pages
-      and last survey.run(asked.seed, asked.pages, asked.blocks) returned found
+      and last survey.run(asked.seed, asked.pages, asked.blocks, asked.extended) returned found
       and found == examples
   }
 
@@ -107,10 +109,14 @@ fn run(command: Command) -> Text {
   }
 
   match command {
-    :compare(options) =>
-      report.findings(options.pages, survey.run(options.seed, options.pages, options.blocks))
-    :generate(number, options) =>
-      page_file.text_for(generate.numbered_page(options.seed, number, options.blocks))
+    :compare(options) => {
+      examples = survey.run(options.seed, options.pages, options.blocks, options.extended)
+      report.findings(options.pages, examples)
+    }
+    :generate(number, options) => {
+      page = generate.numbered_page(options.seed, number, options.blocks, options.extended)
+      page_file.text_for(page)
+    }
     :layout(file) => {
       comparison = Comparison.of(read_page(file))
       report.annotated(comparison) + report.verdict(comparison)

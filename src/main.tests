@@ -385,8 +385,10 @@ test "compare prints a summary and its examples" with scenarios {
 }
 
 test "every example that compare prints still disagrees when it's read back" with scenarios {
+  options = each("", "--extended")
   with_tool(() => {
-    sections = run_command("compare --pages 100").stdout.split_text("\n\n").map(part => "{part}")
+    sections =
+      run_command("compare --pages 100 {options}").stdout.split_text("\n\n").map(part => "{part}")
     expect sections.size > 3
     for example in sections[1..] {
       expect run_command("layout -", input: example).stdout.ends_with("versions disagree.\n")
@@ -420,7 +422,7 @@ test "the help gives the limit on --blocks" with scenarios {
 }
 
 test "generate prints the page that an example came from" with scenarios {
-  options = each("", "--seed 7 --blocks 30")
+  options = each("", "--seed 7 --blocks 30", "--extended", "--extended --seed 7 --blocks 30")
   with_tool(() => {
     findings = run_command("compare --pages 10 {options}").stdout
     (_, some(rest)) = findings.cut_text("first seen on page ") else panic("there's no example")
@@ -456,10 +458,20 @@ test "help is printed for the command that it's asked of" with scenarios {
   })
 }
 
-test "generate goes by its number and both of its options" with scenarios {
-  (number, seed, blocks): (Count, Int, BlockCount) = each((1, 1, 12), (2000, -7, 300), (3, 9, 1))
+test "compare goes by --extended" with scenarios {
   with_tool(() => {
-    expect run_command("generate {number} --seed={seed} --blocks {blocks}")
-      == CommandResult { stdout: page_file.text_for(generate.numbered_page(seed, number, blocks)) }
+    expected = report.findings(100, survey.run(1, 100, 12, extended: true))
+    expect run_command("compare --pages 100 --extended") == CommandResult { stdout: expected }
+    expect run_command("compare --pages 100").stdout != expected
+  })
+}
+
+test "generate goes by its number and all of its options" with scenarios {
+  (number, seed, blocks): (Count, Int, BlockCount) = each((1, 1, 12), (2000, -7, 300), (3, 9, 1))
+  flag = each("", "--extended")
+  page = generate.numbered_page(seed, number, blocks, extended: flag != "")
+  with_tool(() => {
+    expect run_command("generate {number} --seed={seed} --blocks {blocks} {flag}")
+      == CommandResult { stdout: page_file.text_for(page) }
   })
 }

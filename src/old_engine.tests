@@ -74,7 +74,9 @@ test "it only goes wrong where three or more margins of mixed signs touch" (
   loose: [Block],
   choice: Size,
 ) {
-  for page in [page_of(sketches), nested(loose), generate.numbered_page(choice, 1, 20)] {
+  plain = generate.numbered_page(choice, 1, 20)
+  extended = generate.numbered_page(choice, 1, 20, extended: true)
+  for page in [page_of(sketches), nested(loose), plain, extended] {
     blocks = without_fault(page, choice)
     expect OldEngine.lay_out(blocks) == css_model.lay_out(blocks)
   }

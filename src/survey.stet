@@ -44,11 +44,16 @@ spec fn Example.is_counted(self, tried: [Page?]) -> Bool {
 }
 
 // Tries the pages numbered from 1 to `pages`, and returns the commonest examples first.
-pub fn run(seed: Int, pages: Count, most_blocks: BlockCount) -> List<Example> {
+pub fn run(
+  seed: Int,
+  pages: Count,
+  most_blocks: BlockCount,
+  extended: Bool = false,
+) -> List<Example> {
   // Each page is tried once, in order.
   claim try_page.calls.size == pages
   claim before try_page(page) {
-    page == generate.numbered_page(seed, try_page.calls.size + 1, most_blocks)
+    page == generate.numbered_page(seed, try_page.calls.size + 1, most_blocks, extended)
   }
 
   // Each mismatch is counted once, under the example that it prunes to, and nothing else is.
@@ -83,7 +88,7 @@ pub fn run(seed: Int, pages: Count, most_blocks: BlockCount) -> List<Example> {
     invariant examples.values().sum(example => example.page_count)
       == outcomes().count(outcome => outcome is not none)
 
-    mismatch = try_page(generate.numbered_page(seed, number, most_blocks)) else continue
+    mismatch = try_page(generate.numbered_page(seed, number, most_blocks, extended)) else continue
     edit example = examples.get_or_insert(mismatch.page(), Example { mismatch, first_page: number })
     example.page_count += 1
   }

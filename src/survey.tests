@@ -6,17 +6,17 @@ fn disagree(page: Page) -> Bool {
 }
 
 test "each page that disagrees is counted once, under the example that it prunes to" {
-  seed = each(1, 2, -3)
+  (seed, extended) = (each(1, 2, -3), each(false, true))
   var pruned = List<(Int, Page)>()
   for number in 1..=100 {
-    page = generate.numbered_page(seed, number, 10)
+    page = generate.numbered_page(seed, number, 10, extended)
     if not disagree(page) { continue }
 
     mismatch = Mismatch.find(page) else panic("a mismatch was missed")
     pruned.push((number, prune.prune(mismatch).page()))
   }
 
-  examples = run(seed, 100, 10)
+  examples = run(seed, 100, 10, extended)
   expect 0 < pruned.size < 100
   expect examples.sum(example => example.page_count) == pruned.size
   expect examples.map(example => -example.page_count).is_sorted()
