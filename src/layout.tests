@@ -56,6 +56,46 @@ test "no block is shorter than its borders and padding" (sketches: [Sketch], loo
   expect_room_for_barriers(nested(loose))
 }
 
+fn by_both_versions(page: Page) -> List<List<Position>> {
+  [lay_out(page), OldEngine.lay_out(page.blocks)]
+}
+
+test "in both versions, content is as tall as its height, and no shorter than its minimum" (
+  sketches: [Sketch],
+  loose: [Block],
+) {
+  for page in [page_of(sketches), nested(loose)] {
+    for positions in by_both_versions(page) {
+      for at, one in page.blocks {
+        content =
+          positions[at].bottom - positions[at].top - one.top.barrier() - one.bottom.barrier()
+        expect content >= one.min_height
+        if one.height is some(height) { expect content == max(height, one.min_height) }
+      }
+    }
+  }
+}
+
+// The height is fixed, so only a margin that got out could move anything else.
+test "in both versions, what's in a flow root of fixed height moves nothing outside it" (
+  around: [Sketch],
+  root: Sketch,
+  inside: [Sketch],
+  place: Size,
+  height: u8,
+) {
+  at = place % (around.size + 1)
+  var bare = copy page_of(around[..at] + [root] + around[at..]).blocks
+  bare[at] = Block { ..bare[at], height: u32(height), is_flow_root: true }
+  depth = bare[at].depth
+  for edit later in bare[at + 1..] { later.depth = min(later.depth, depth) }
+
+  children = page_of(inside).blocks.map(child => Block { ..child, depth: child.depth + depth + 1 })
+  filled = Page { blocks: bare[..at + 1] + children + bare[at + 1..] }
+  outside = by_both_versions(filled).map(all => all[..at + 1] + all[at + 1 + children.size..])
+  expect outside == by_both_versions(Page { blocks: bare })
+}
+
 test "the old engine agrees if no margins have opposite signs" (sketches: [Sketch]) {
   sign: i32 = each(1, -1)
   var blocks = copy page_of(sketches).blocks
@@ -106,4 +146,49 @@ test "it agrees with the CSS model on each shape of four blocks, with each choic
 
     expect lay_out(Page { blocks }) == css_model.lay_out(blocks)
   }
+}
+
+// One of the 96 mixtures of a barrier above, text, a barrier below, heights and a flow root.
+fn mixed_block(mixture: Int) -> Block {
+  heights: [u32?] = [none, 0, 6]
+  bits = u32(mixture / 3)
+  Block {
+    top: Side { border: bits & 1 },
+    text: bits & 2,
+    bottom: Side { padding: bits & 4 },
+    height: heights[mixture % 3],
+    min_height: bits & 8,
+    is_flow_root: (bits & 16) != 0,
+  }
+}
+
+test "both versions follow the model for every two mixtures of barriers and heights" {
+  // The two blocks share the page with a plain one, which is around, between or inside them.
+  plain = each(0..3)
+  depths: [Size; 3] = each([0, 0, 0], [0, 0, 1], [0, 1, 0], [0, 1, 1], [0, 1, 2])
+  margins: [i32] = [3, -40, 17, -8, -23, 5]
+  var unmixed = List<Block>()
+  for choice in 0..96 * 96 {
+    var blocks: List<Block> = [mixed_block(choice / 96), mixed_block(choice % 96)]
+    blocks.insert(plain, Block {})
+    for at, edit one in blocks {
+      one.depth = depths[at]
+      one.top.margin = margins[2 * at]
+      one.bottom.margin = margins[2 * at + 1]
+    }
+
+    blocks.push(block(text: 1))
+    expect lay_out(Page { blocks }) == css_model.lay_out(blocks)
+
+    // The old engine is right if no margin is negative. It's called once, on all the pages
+    // together.
+    for edit one in blocks {
+      one.top.margin = i32(one.top.margin.abs())
+      one.bottom.margin = i32(one.bottom.margin.abs())
+    }
+
+    unmixed.append(blocks)
+  }
+
+  expect OldEngine.lay_out(unmixed) == lay_out(Page { blocks: unmixed })
 }
