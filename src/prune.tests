@@ -111,6 +111,15 @@ test "a page with long margins that nearly cancel is pruned just as well" (sketc
   }
 }
 
+// The old content is 22 pixels, and the new is 15.
+test "a minimum that hides all but a pixel of a disagreement is pruned away" {
+  contents = [block(bottom: 20, text: 10, depth: 1), block(top: -15, bottom: 12, depth: 1)]
+  outer = each_barrier()
+  expect not disagree([Block { ..outer, min_height: 22 }] + contents)
+  expect pruned([Block { ..outer, min_height: 21 }] + contents)
+    == [block(top: 1, bottom: -1), block(top: 1)]
+}
+
 // Without negative margins, these blocks bring no disagreement of their own.
 fn without_negative_margins(page: Page) -> List<Block> {
   page.blocks.map(drawn => Block {
@@ -123,12 +132,14 @@ fn without_negative_margins(page: Page) -> List<Block> {
 // The model is slow, so test/large.sh has the long pages of this kind.
 type TextHeights = List<u16> where it.size <= 20
 
-// Any block of a drawn page gets a barrier, and new contents whose last three margins just cancel
-// their height. So the versions differ by one pixel, which a shorter length anywhere inside hides.
+// Any block of a drawn page gets a barrier, and new contents whose last three margins just bring
+// their height down to its minimum. So the versions differ by one pixel, which a shorter length
+// anywhere inside hides.
 test "a page that only just disagrees is pruned, wherever that is and whatever is around it" (
   above: [Sketch],
   holder: Sketch,
   lines: TextHeights,
+  least: u32,
   below: [Sketch],
 ) {
   around = without_negative_margins(page_of(above + [holder] + below))
@@ -137,13 +148,18 @@ test "a page that only just disagrees is pruned, wherever that is and whatever i
   barrier = each_barrier()
   outer.bottom = Side { ..barrier.bottom, margin: outer.bottom.margin }
   outer.is_flow_root = barrier.is_flow_root
-  outer.height = none  // Either height would hide the disagreement.
-  outer.min_height = 0
+  outer.height = none  // It would hide the disagreement.
   (depth, height) = (outer.depth + 1, Int(outer.text) + lines.sum(line => Int(line)) + 1)
+  minimum = each(0, least % height)
+  outer.min_height = u32(minimum)
 
-  for line in lines { blocks.push(block(text: line, depth: depth)) }
+  filler: Length = each(:text, :height, :min_height)
+  for line in lines {
+    blocks.push(block(depth: depth).with_length(filler, line) else panic("a u16 fits any length"))
+  }
+
   blocks.push(block(bottom: 1, depth: depth))
-  blocks.push(block(bottom: i32(-100_000 - height), depth: depth + 1))
+  blocks.push(block(bottom: i32(minimum - 100_000 - height), depth: depth + 1))
   blocks.push(block(bottom: 100_000, text: 1, depth: depth + 2))
   for later in around[above.size + 1..] {
     blocks.push(Block { ..later, depth: min(later.depth, depth - 1) })

@@ -2,6 +2,12 @@
 # Runs the built program, $PROGRAM, on very long pages, a very deep one and many small ones.
 set -eu
 
+expect_tiny_mismatch() {
+  test "$(grep -c block "$1")" -le 3
+  test "$(tr ' ' '\n' < "$1" | tr -d - | awk -F= '{ pixels += $2 } END { print pixels }')" = 3
+  "$PROGRAM" layout "$1" | grep -qF 'The two versions disagree.'
+}
+
 # A million empty blocks make one group, whose gap is far from what pairs give. With its last
 # block, the page is longer than --blocks allows, which doesn't limit a file.
 awk 'BEGIN {
@@ -32,10 +38,17 @@ awk 'BEGIN {
 }' > narrow
 sed 's/padding-bottom/border-bottom/' narrow > bordered
 
-for page in long deep generated narrow bordered; do
+# So do these, where the lines have heights, and are in a flow root that a minimum almost holds open.
+sed 's/padding-bottom=1/min-height=50000 flow-root/; s/text=1$/height=1/; s/-1100001/-1050001/' \
+  narrow > heights
+sed 's/ height=1/ min-height=1/' heights > minimums
+
+"$PROGRAM" generate 1 --blocks 1000000 --extended > extended
+test "$(grep -c flow-root extended)" -gt 10000
+
+for page in long deep generated narrow bordered heights minimums extended; do
   "$PROGRAM" prune "$page" > small
-  test "$(grep -c block small)" -le 3
-  "$PROGRAM" layout small | grep -qF 'The two versions disagree.'
+  expect_tiny_mismatch small
 done
 
 # All of many pages are tried. The count came from running both versions on each, outside compare.
@@ -43,10 +56,14 @@ done
 grep -qF '# Compared 50,000 pages. The two versions disagree on 19,258, ' findings
 test "$(tr -d , < findings | awk '/^# Example/ { pages += $5 } END { print pages }')" = 19258
 
-# Every example from them still disagrees when it's saved and read back.
-awk '/^# Example/ { file = "example" ++count } file { print > file }' findings
-test -f example10
-for example in example*; do
-  test "$(grep -c block "$example")" -le 3
-  "$PROGRAM" layout "$example" | grep -qF 'The two versions disagree.'
+# Plain pages and their report are byte for byte what they were before there was --extended.
+test "$(cksum < generated)" = '3273047224 12396804'
+test "$(cksum < findings)" = '3551545621 3050'
+
+# Every example, from extended pages too, is tiny and still disagrees when it's saved and read back.
+"$PROGRAM" compare --pages 50000 --extended > extended-findings
+for report in findings extended-findings; do
+  awk '/^# Example/ { file = FILENAME ".example" ++count } file { print > file }' "$report"
+  test -f "$report.example10"
+  for example in "$report".example*; do expect_tiny_mismatch "$example"; done
 done
