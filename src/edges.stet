@@ -139,7 +139,7 @@ pub spec fn touch(above: Edge, below: Edge, from: Int) -> Bool {
 
 // Whether a block's heights let its bottom margin join the group above it. If its top margin is in
 // that group, the block would have to be empty, and otherwise its content has to set its height.
-pub spec fn heights_allow(block: Block, has_top_margin: Bool) -> Bool {
+spec fn heights_allow(block: Block, has_top_margin: Bool) -> Bool {
   if has_top_margin {
     block.min_height == 0 and (block.height is none or block.height == some(0))
   } else {
@@ -198,4 +198,33 @@ pub fn Group.margins(self, edges: [Edge]) -> List<i32> {
   }
 
   edges[@from..@to].map(edge => edge.margin())
+}
+
+// Each group is either all inside a flow root, or has nothing from inside it. The root's own
+// margins count as outside.
+pub proof fn flow_roots_keep_margins_in(page: Page) {
+  spec edges = of(page)
+  claim every group in groups(edges) {
+    every top, root in edges {
+      if root.end is :top and root.block.is_flow_root {
+        (top < group.from and group.to <= root.twin)
+          or group.to <= top + 1
+          or root.twin <= group.from
+      }
+    }
+  }
+}
+
+// Both margins of a block are never in one group if it's a flow root, or has a height above zero.
+pub proof fn solid_blocks_are_never_empty(page: Page) {
+  spec edges = of(page)
+  claim every group in groups(edges) {
+    every edge in edges[group.from..group.to] {
+      if group.from <= edge.twin < group.to {
+        not edge.block.is_flow_root
+          and edge.block.min_height == 0
+          and (edge.block.height else 0) == 0
+      }
+    }
+  }
 }

@@ -22,6 +22,14 @@ pub fn lay_out(page: Page) -> List<Position> {
     result[at].bottom - result[at].top >= placement.frame(block)
   }
 
+  // Whatever is inside a block, it has at least its minimum of content. If it has a height, it has
+  // exactly the larger of the two.
+  claim every at, block in page.blocks {
+    content = result[at].bottom - result[at].top - placement.frame(block)
+    content >= block.min_height
+      and if block.height is some(height) { content == max(height, block.min_height) }
+  }
+
   // If a block and its first child each begin with a border, padding or text, the child's top
   // margin is all there, inside its parent. No other margin changes it.
   claim every at in 1..page.blocks.size {

@@ -17,12 +17,20 @@ pub proof fn level_inside(page_edges: [Edge], group: Group, above: [Int], start:
   }
 }
 
-// Each block that has ended has room for its own borders and padding.
+// Each block that has ended has room for its own borders and padding, and the content that its
+// heights call for.
 pub spec fn has_room(page_edges: [Edge], levels: [Int]) -> Bool {
   levels.size <= page_edges.size and every at in 0..levels.size {
     edge = page_edges[at]
-    if edge.twin < at { levels[at] - levels[edge.twin] >= frame(edge.block) }
+    if edge.twin < at {
+      fits(edge.block, levels[at] - levels[edge.twin] - frame(edge.block))
+    }
   }
+}
+
+pub spec fn fits(block: Block, content: Int) -> Bool {
+  content >= block.min_height
+    and if block.height is some(height) { content == max(height, block.min_height) }
 }
 
 pub proof fn room_is_kept(page_edges: [Edge], group: Group, levels: [Int], start: Int) {
@@ -31,6 +39,10 @@ pub proof fn room_is_kept(page_edges: [Edge], group: Group, levels: [Int], start
     and edges.is_nested(page_edges)
   require group.to == levels.size <= page_edges.size
   require every at in group.from + 1..group.to { solid(page_edges[at - 1], page_edges[at]) == 0 }
+  require every at in group.from + 1..group.to {
+    edges.touch(page_edges[at - 1], page_edges[at], group.from)
+  }
+
   require is_group_placed(page_edges, group, levels, start)
   require has_room(page_edges, levels[..group.from])
 
