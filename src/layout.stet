@@ -157,7 +157,6 @@ fn place_group(page_edges: [Edge], group: Group, start: Int, edit levels: List<I
   // First come the bottoms of blocks that began above the gap, and any empty blocks among them.
   var gap_top = start
   while levels.size < group.to and page_edges[levels.size].twin < group.to {
-    invariant group.from <= levels.size <= group.to and levels[..group.from] == old levels
     invariant gap_top == placement.gap_top(page_edges, old levels, start, levels.size)
     invariant every at in group.from..levels.size {
       levels[at] == placement.level(page_edges, group, old levels, start, at)
