@@ -46,7 +46,13 @@ pub fn page_of(sketches: [Sketch]) -> Page {
     })
   }
 
-  Page { blocks }
+  each_kind_of_page(blocks)
+}
+
+// Heights and flow roots cut groups of margins short, so a test tries its page without them too.
+fn each_kind_of_page(blocks: [Block]) -> Page {
+  plain = blocks.map(drawn => Block { ..drawn, height: none, min_height: 0, is_flow_root: false })
+  Page { blocks: if each(false, true) { blocks } else { plain } }
 }
 
 // Keeps the blocks' lengths, however large, and mends their depths.
@@ -56,5 +62,5 @@ pub fn nested(loose: [Block]) -> Page {
     blocks.push(Block { ..each_block, depth: min(each_block.depth, deepest_after(blocks)) })
   }
 
-  Page { blocks }
+  each_kind_of_page(blocks)
 }
