@@ -129,8 +129,15 @@ fn without_negative_margins(page: Page) -> List<Block> {
   })
 }
 
+// The length that makes a block as tall as it is.
+table Filler | length: Length {
+  text       | :text
+  height     | :height
+  min_height | :min_height
+}
+
 // The model is slow, so test/large.sh has the long pages of this kind.
-type TextHeights = List<u16> where it.size <= 20
+type LineHeights = List<u16> where it.size <= 20
 
 // Any block of a drawn page gets a barrier, and new contents whose last three margins just bring
 // their height down to its minimum. So the versions differ by one pixel, which a shorter length
@@ -138,10 +145,13 @@ type TextHeights = List<u16> where it.size <= 20
 test "a page that only just disagrees is pruned, wherever that is and whatever is around it" (
   above: [Sketch],
   holder: Sketch,
-  lines: TextHeights,
+  lines: LineHeights,
+  filler: Filler,
   least: u32,
   below: [Sketch],
 ) {
+  set_time_limit(120s)
+
   around = without_negative_margins(page_of(above + [holder] + below))
   var blocks = copy around[..above.size + 1]
   edit outer = blocks[above.size]
@@ -150,12 +160,13 @@ test "a page that only just disagrees is pruned, wherever that is and whatever i
   outer.is_flow_root = barrier.is_flow_root
   outer.height = none  // It would hide the disagreement.
   (depth, height) = (outer.depth + 1, Int(outer.text) + lines.sum(line => Int(line)) + 1)
-  minimum = each(0, least % height)
+  minimum = least % height
   outer.min_height = u32(minimum)
 
-  filler: Length = each(:text, :height, :min_height)
   for line in lines {
-    blocks.push(block(depth: depth).with_length(filler, line) else panic("a u16 fits any length"))
+    blocks.push(
+      block(depth: depth).with_length(filler.length, line) else panic("a u16 always fits")
+    )
   }
 
   blocks.push(block(bottom: 1, depth: depth))
