@@ -37,7 +37,7 @@ test "the longest margins are pruned too" {
 // held open by both versions. With any less text it would be, and they'd agree.
 test "a page is pruned even if it only just disagrees" {
   lines = each(1, 50)
-  var blocks: List<Block> = [Block { bottom: Side { padding: 1 } }]
+  var blocks: List<Block> = [each_barrier()]
   blocks.grow_by(lines, block(text: 1, depth: 1))
   blocks.push(block(bottom: 1, depth: 1))
   blocks.push(block(bottom: i32(-1001 - lines), depth: 2))
