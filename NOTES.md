@@ -37,9 +37,9 @@ None.
 - An empty block sits where CSS 2.1 puts it: at its parent's top if their top margins merge, and
   otherwise where it would be if it had a bottom border.
 - The page's top is at 0, and is a barrier. Negative margins can put a block above it.
-- Where a block's own borders, padding and `min-height` hold its bottom edge down, that edge is lower
-  than the merged gap alone would put it, and what follows starts from there. Empty blocks at the
-  end of it don't move down with that edge.
+- Where a block's own borders, padding and `min-height` hold its bottom edge down, that edge is
+  lower than the merged gap alone would put it, and what follows starts from there. Empty blocks at
+  the end of it don't move down with that edge.
 - The message for an unknown word lists every word that a block may have, including the two heights
   and `flow-root`.
 - Pages that prune to the same example share one entry in the report. The commonest examples come
@@ -47,5 +47,5 @@ None.
 - Below a page, each group with two or more margins that aren't zero gets a note of its merged gap.
 - Pruning may move a margin to an earlier edge, or put a blank block in place of a block's bottom
   border, bottom padding or `flow-root`, so an example needn't be a part of its page.
-- With `--extended`, about one block in four has a height, a minimum or `flow-root`, and each mixture
-  of them is as likely as any other.
+- With `--extended`, about one block in four has a height, a minimum or `flow-root`, and each
+  mixture of them is as likely as any other.

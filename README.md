@@ -29,12 +29,14 @@ pixels down the page.
 
 | Command | What it does |
 |-|-|
-| `compare [--pages 1000] [--seed 1] [--blocks 12]` | Tries generated pages of up to that many blocks, and prunes each mismatch. |
-| `generate NUMBER [--seed 1] [--blocks 12]` | Prints one of those pages, before pruning. |
+| `compare [--pages 1000] [--seed 1] [--blocks 12] [--extended]` | Tries generated pages of up to that many blocks, and prunes each mismatch. |
+| `generate NUMBER [--seed 1] [--blocks 12] [--extended]` | Prints one of those pages, before pruning. |
 | `layout FILE` | Shows where both versions put a page's blocks. |
 | `prune FILE` | Prunes a page of your own. |
 
-`--blocks` may be from 1 to 1,000,000. A page that's read from a file has no limit.
+`--blocks` may be from 1 to 1,000,000. A page that's read from a file has no limit. With
+`--extended`, some of the generated blocks have `height`, `min-height` or `flow-root`. The same
+seed, number and options give the same page in both commands.
 
 FILE can be `-`, as in `tmp/main generate 4 | tmp/main layout -`. The exit code is 0 whether or not
 the versions disagree, 1 if `prune` has nothing to prune, 2 for bad input and 3 if any output
@@ -60,6 +62,32 @@ The versions disagree if any block's top or bottom differs. The space below the 
 compared. To bring that gap into the comparison, add a bare `block`, with no indent, as the page's
 last line.
 
+### Heights and flow roots
+
+    block height=60
+    block min-height=400
+      block margin-top=16 flow-root
+        block margin-top=12 text=30
+
+A block can also have any mixture of these. Both heights measure its content, which is all that lies
+between its top and bottom padding, including its text.
+
+- **`height=N`.** The content is exactly that tall. Text and children may overflow it, and what
+  follows starts from the block's bottom edge. Its top margin merges with its first child's as
+  usual, but its bottom margin doesn't merge with its last child's. `height=0` differs from having
+  no height.
+- **`min-height=N`.** The content is at least that tall, even if `height` is less. A minimum doesn't
+  stop the last child's bottom margin merging with the block's, and that gap starts from the block's
+  bottom edge, wherever the minimum puts it. This follows CSS 2.1's list of adjoining margins, and
+  browsers may differ here.
+- **`flow-root`,** which takes no value. No margin inside the block merges with its own, as if it
+  had padding of no thickness.
+
+A block with `flow-root`, or with either height above zero, is never empty, so its top and bottom
+margins never merge. If its children are all empty and their margins merge with its top one, they
+don't merge with its bottom one. A block that would be empty without `height=0` is still empty with
+it, and every margin merges through it.
+
 ## What's proved
 
 These hold for every run that finishes, and doesn't panic or run out of memory.
@@ -68,11 +96,17 @@ These hold for every run that finishes, and doesn't panic or run out of memory.
 - A merged gap is the group's largest positive margin plus its most negative one, with zero for
   either if it's absent. Reordering or repeating margins doesn't change it (src/gaps.stet).
 - Each block's two edges are listed in the order that they're met going down the page. No group of
-  margins reaches through padding, a border or text, and nothing else splits one (src/edges.stet).
+  margins reaches through padding, a border or text. Nothing else splits one, except for heights and
+  flow roots, just as described above (src/edges.stet).
+- No margin inside a `flow-root` block merges with that block's own, or with any outside it. A
+  block's own two margins never merge if it has `flow-root`, or either height above zero
+  (src/edges.stet).
 - Every block's top and bottom are exactly where the rules in src/placement.stet put them. Those say
   where each gap starts and ends, where empty blocks sit, and when a block is held open. That they
   are CSS's rules is only tested (src/layout.stet).
 - No block is shorter than its own borders and padding.
+- A block with `height` has exactly that much content, or its `min-height` if that's larger, and no
+  block has less than its `min-height`, whatever is inside it.
 - If a block and its first child each begin with a border, padding or text, the child begins exactly
   its own top margin below that part of its parent.
 
@@ -82,7 +116,8 @@ These hold for every run that finishes, and doesn't panic or run out of memory.
   Each example has the number of its first page. The commonest come first, and a tie goes to the one
   that was seen first (src/survey.stet). The output is always the report of that whole list, and of
   the number of pages that were tried (src/main.stet). What the report says is only tested.
-- A generated page has from one block to the number that was asked for (src/generate.stet).
+- A generated page has from one block to the number that was asked for. Unless it's extended, it has
+  no heights, minimums or flow roots (src/generate.stet).
 - `layout` and `prune` parse all the text that they read, and each line that has anything before its
   comment gives a block, or else the page is refused (src/page_file.stet). They refuse a page with
   no blocks too (src/main.stet). Splitting the text into lines, and what's read from each, are only
@@ -113,9 +148,9 @@ These hold for every run that finishes, and doesn't panic or run out of memory.
 - That the layout's rules are those of CSS 2.1. The whole layout is compared with a slow model of
   them, but hasn't been compared with a browser.
 - The Rust code. It merges margins two at a time, and agrees with the new layout unless three or more
-  margins of mixed signs touch.
-- That pruning ends, with a page of at most three blocks that needs each of them, and whose lengths
-  come to three pixels.
+  margins of mixed signs touch. That includes how it treats heights and flow roots.
+- That pruning ends, with a page of at most three blocks that needs each of its blocks and words,
+  and whose lengths come to three pixels. That it still disagrees once it's saved and read back.
 - That a page gives the same answer whichever line ends it uses.
 - The rest of generating, reading and printing pages, and `compare`'s report.
 - Reading the command line, including the limit on `--blocks`, the help's text, the rest of what
