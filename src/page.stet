@@ -69,6 +69,23 @@ pub fn Block.with_length(self, length: Length, pixels: Int) -> Block? {
   block
 }
 
+// Each of the bare words that a block may have, in the order that they're printed.
+pub table Flag | word: Str {
+  flow_root    | "flow-root"
+}
+
+pub fn Block.has_flag(self, flag: Flag) -> Bool {
+  match flag {
+    :flow_root => @is_flow_root
+  }
+}
+
+pub fn Block.with_flag(self, flag: Flag, is_on: Bool) -> Block {
+  match flag {
+    :flow_root => Block { ..self, is_flow_root: is_on }
+  }
+}
+
 // The blocks are in reading order, so each is followed by those inside it. A flat list lets a page
 // nest to any depth without recursion, in Stet or in Rust.
 pub data Page { blocks: List<Block> }

@@ -2,10 +2,9 @@
 //
 //   block margin-top=20 padding-bottom=1  # Most lengths are zero if they're left out.
 //     block margin-top=-5 text=16 flow-root
-import ./page { Block, Length, Page, deepest_after }
+import ./page { Block, Flag, Length, Page, deepest_after }
 
 const indent = "  "
-const flow_root = "flow-root"
 
 pub type Problem =
   | bad_indent
@@ -13,8 +12,8 @@ pub type Problem =
   | unknown_length(Text)
   | repeated(Length)
   | bad_number(Length)
-  | repeated_flow_root
-  | flow_root_with_value
+  | repeated_flag(Flag)
+  | flag_with_value(Flag)
 
 pub data BadLine { number: Int, problem: Problem }
 
@@ -22,14 +21,16 @@ pub fn BadLine.message(self) -> Text {
   reason: Text = match @problem {
     :bad_indent => "indent a block by two spaces more than the block that it's inside"
     :not_a_block => "expected the word block"
-    :unknown_length(word) =>
-      "{word} isn't one of {Length.all.map(length => length.word).join(", ")}, {flow_root}"
+    :unknown_length(word) => {
+      known = Length.all.map(length => length.word) + Flag.all.map(flag => flag.word)
+      "{word} isn't one of {known.join(", ")}"
+    }
     :repeated(length) => "{length.word} is given twice"
     :bad_number(length) if length is :margin_top | :margin_bottom =>
       "{length.word} needs a whole number from {i32.min_value()} to {i32.max_value()}"
     :bad_number(length) => "{length.word} needs a whole number from 0 to {u32.max_value()}"
-    :repeated_flow_root => "{flow_root} is given twice"
-    :flow_root_with_value => "{flow_root} takes no value"
+    :repeated_flag(flag) => "{flag.word} is given twice"
+    :flag_with_value(flag) => "{flag.word} takes no value"
   }
 
   "line {@number}: {reason}"
@@ -82,10 +83,10 @@ fn parse_block(line: Str, deepest: Int) -> Block {
   var block = Block { depth }, given = List<Length>()
   for word in words[1..] {
     (name, digits) = word.cut('=')
-    if name == flow_root {
-      if digits is not none { fail Problem.flow_root_with_value }
-      if block.is_flow_root { fail Problem.repeated_flow_root }
-      block.is_flow_root = true
+    if Flag.all.first_where(known => known.word == name) is some(flag) {
+      if digits is not none { fail Problem.flag_with_value(flag) }
+      if block.has_flag(flag) { fail Problem.repeated_flag(flag) }
+      block = block.with_flag(flag, true)
       continue
     }
 
@@ -110,6 +111,9 @@ pub fn line_for(block: Block) -> Text {
     if block.has(length) { line.add(" {length.word}={block.get(length)}") }
   }
 
-  if block.is_flow_root { line.add(" {flow_root}") }
+  for flag in Flag.all {
+    if block.has_flag(flag) { line.add(" {flag.word}") }
+  }
+
   line
 }

@@ -49,9 +49,13 @@ test "a minimum of zero is the same as none, but still can't be given twice" {
 
 test "flow-root is a bare word, which is given once" {
   expect parse("block flow-root text=1").blocks == [Block { text: 1, is_flow_root: true }]
-  expect parse("block flow-root flow-root") fails BadLine { problem: :repeated_flow_root, .. }
+  expect parse("block flow-root flow-root") fails BadLine {
+    problem: :repeated_flag(:flow_root),
+    ..,
+  }
+
   word = each("flow-root=", "flow-root=0", "flow-root=true")
-  expect parse("block {word}") fails BadLine { problem: :flow_root_with_value, .. }
+  expect parse("block {word}") fails BadLine { problem: :flag_with_value(:flow_root), .. }
 }
 
 test "a wrong number is refused" {

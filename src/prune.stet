@@ -2,7 +2,7 @@
 // on it. Only a page on which they still disagree can be a Mismatch, so no other can be kept.
 import ./comparison { Comparison, Mismatch }
 import ./edges { Edge }
-import ./page { Block, Length, Page }
+import ./page { Block, Flag, Length, Page }
 
 // Every step that's kept removes a block or a word, trades a block that has a barrier for a blank
 // one, shortens a length or moves a margin up the page, so this comes to an end.
@@ -70,8 +70,10 @@ fn remove_words(edit best: Mismatch, at: Size) {
     _ = keep_if_mismatch(edit best, with_block(best.page(), at, plainer))
   }
 
-  if best.page().blocks[at].is_flow_root {
-    plainer = Block { ..best.page().blocks[at], is_flow_root: false }
+  for flag in Flag.all {
+    if not best.page().blocks[at].has_flag(flag) { continue }
+
+    plainer = best.page().blocks[at].with_flag(flag, false)
     _ = keep_if_mismatch(edit best, with_block(best.page(), at, plainer))
   }
 }
