@@ -1,5 +1,6 @@
-// A slow layout that follows the words of CSS 2.1 (sections 8.3.1 and 10.6.3). It finds the pairs
-// of margins that adjoin, and follows them to a group. It calls none of the real code.
+// A slow layout that follows the words of CSS 2.1 (sections 8.3.1 and 10.6.3), and of `box-sizing`.
+// It finds the pairs of margins that adjoin, and follows them to a group. It calls none of the real
+// code.
 import ./page { Block, Position, Side }
 
 // One of the margins of the block at that index.
@@ -150,9 +151,17 @@ fn Model.place_children(self, parent: Int?, start: Int, edit positions: List<Pos
       content_bottom += @gap_at(:bottom(last))
     }
 
-    if block.height is some(height) { content_bottom = content_top + height }
-    content = max(content_bottom - content_top, Int(block.min_height))
-    positions[at].bottom = content_top + content + thickness(block.bottom)
+    // The heights measure from edge to edge, or else just the content, which is never negative.
+    (from, rest) = if block.is_border_box {
+      (top, 0)
+    } else {
+      (content_top, thickness(block.bottom))
+    }
+
+    var bottom = content_bottom + thickness(block.bottom)
+    if block.height is some(height) { bottom = from + height + rest }
+    bottom = max(bottom, from + block.min_height + rest)
+    positions[at].bottom = max(bottom, content_top + thickness(block.bottom))
     if not is_empty { y = positions[at].bottom }
   }
 

@@ -155,7 +155,7 @@ fn is_barrier_between(above: Edge, below: Edge, from: Size) -> Bool {
   if below.block.is_flow_root { return true }
 
   // A group that has come all the way from this block's top goes through a height of zero too.
-  if below.twin >= from { below.block.least_content() > 0 } else { below.block.height is not none }
+  if below.twin >= from { below.block.larger_height() > 0 } else { below.block.height is not none }
 }
 
 pub fn groups(edges: [Edge]) -> List<Group> {

@@ -112,8 +112,7 @@ fn place_edges(page_edges: [Edge]) -> List<Int> {
 // The highest level that a bottom edge may have, which leaves its block the least content that it
 // can have.
 fn highest_level(bottom: Edge, levels: [Int]) -> Int {
-  block = bottom.block
-  levels[bottom.twin] + block.top.barrier() + block.least_content() + block.bottom.barrier()
+  levels[bottom.twin] + bottom.block.least_span()
 }
 
 // Adds the levels of one group's edges. `start` is where the solid thing above the group ends, and

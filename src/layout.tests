@@ -60,17 +60,19 @@ fn by_both_versions(page: Page) -> List<List<Position>> {
   [lay_out(page), OldEngine.lay_out(page.blocks)]
 }
 
-test "in both versions, content is as tall as its height, and no shorter than its minimum" (
+test "in both versions, what's measured is as tall as its height, and at least its minimum" (
   sketches: [Sketch],
   loose: [Block],
 ) {
   for page in [page_of(sketches), nested(loose)] {
     for positions in by_both_versions(page) {
       for at, one in page.blocks {
-        content =
-          positions[at].bottom - positions[at].top - one.top.barrier() - one.bottom.barrier()
-        expect content >= one.min_height
-        if one.height is some(height) { expect content == max(height, one.min_height) }
+        whole = positions[at].bottom - positions[at].top
+        frame = one.top.barrier() + one.bottom.barrier()
+        (measured, floor) = if one.is_border_box { (whole, frame) } else { (whole - frame, 0) }
+        least = max(floor, one.min_height)
+        expect measured >= least
+        if one.height is some(height) { expect measured == max(least, height) }
       }
     }
   }

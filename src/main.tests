@@ -228,6 +228,113 @@ test "a height hides a wrong gap inside it, and a low minimum doesn't" with scen
   expect_layout(page, expected)
 }
 
+test "with border-box, a height takes in the borders and padding" with scenarios {
+  page = """
+    block border-box height=64 padding-top=12 padding-bottom=12 border-bottom=1
+      block margin-top=4 text=32
+    block height=64 padding-top=12 padding-bottom=12 border-bottom=1
+      block margin-top=4 text=32
+    """
+  expected = """
+    block padding-top=12 padding-bottom=12 border-bottom=1 height=64 border-box  # both 0..64
+      block margin-top=4 text=32                                                 # both 16..48
+    block padding-top=12 padding-bottom=12 border-bottom=1 height=64             # both 64..153
+      block margin-top=4 text=32                                                 # both 80..112
+    # The two versions agree.
+    """
+  expect_layout(page, expected)
+}
+
+test "a border box's minimum does too, and lets its last child's margin out" with scenarios {
+  page = """
+    block border-box min-height=100 padding-top=10 margin-bottom=5
+      block text=20 margin-bottom=16
+    block border-box min-height=25 padding-top=10 margin-bottom=5
+      block text=20 margin-bottom=16
+    block text=1
+    """
+  expected = """
+    block padding-top=10 margin-bottom=5 min-height=100 border-box  # both 0..100
+      block text=20 margin-bottom=16                                # both 10..30
+    block padding-top=10 margin-bottom=5 min-height=25 border-box   # both 116..146
+      block text=20 margin-bottom=16                                # both 126..146
+    block text=1                                                    # both 162..163
+    # Margins 16, 5 merge into 16.
+    # Margins 16, 5 merge into 16.
+    # The two versions agree.
+    """
+  expect_layout(page, expected)
+}
+
+test "a border box's larger height wins, and its children aren't border boxes" with scenarios {
+  page = """
+    block border-box height=30 min-height=40 border-top=2 margin-bottom=6
+      block height=50 padding-top=5 margin-bottom=30
+    block border-box height=40 min-height=30 margin-top=4 padding-bottom=8
+      block margin-top=9 text=60
+    block text=1
+    """
+  expected = """
+    block border-top=2 margin-bottom=6 height=30 min-height=40 border-box   # both 0..40
+      block padding-top=5 margin-bottom=30 height=50                        # both 2..57
+    block margin-top=4 padding-bottom=8 height=40 min-height=30 border-box  # both 49..89
+      block margin-top=9 text=60                                            # both 49..109
+    block text=1                                                            # both 89..90
+    # Margins 6, 4, 9 merge into 9.
+    # The two versions agree.
+    """
+  expect_layout(page, expected)
+}
+
+test "border-box moves nothing without a height, or with an empty one of zero" with scenarios {
+  page = """
+    block border-box padding-top=3 text=10 margin-bottom=20
+    block border-box height=0 margin-top=-15
+    block border-box margin-top=12 height=10
+    """
+  expected = """
+    block padding-top=3 text=10 margin-bottom=20 border-box  # both 0..13
+    block margin-top=-15 height=0 border-box                 # both 18..18
+    block margin-top=12 height=10 border-box                 # old 25..35, new 18..28
+    # Margins 20, -15, 12 merge into 5.
+    # The two versions disagree.
+    """
+  expect_layout(page, expected)
+}
+
+test "a border box's minimum can hold it open in just one version" with scenarios {
+  page = """
+    block border-box flow-root min-height=22 padding-top=4
+      block text=10 margin-bottom=20
+      block margin-top=-15 margin-bottom=12
+    """
+  expected = """
+    block padding-top=4 min-height=22 flow-root border-box  # old 0..26, new 0..22
+      block text=10 margin-bottom=20                        # both 4..14
+      block margin-top=-15 margin-bottom=12                 # both 19..19
+    # Margins 20, -15, 12 merge into 5.
+    # The two versions disagree.
+    """
+  expect_layout(page, expected)
+}
+
+test "a border box is never shorter than its borders and padding" with scenarios {
+  page = """
+    block border-box height=5 padding-top=8 border-bottom=2 text=30
+    block border-box min-height=5 padding-top=8
+      block margin-top=-50 text=1
+    block text=1
+    """
+  expected = """
+    block padding-top=8 text=30 border-bottom=2 height=5 border-box  # both 0..10
+    block padding-top=8 min-height=5 border-box                      # both 10..18
+      block margin-top=-50 text=1                                    # both -32..-31
+    block text=1                                                     # both 18..19
+    # The two versions agree.
+    """
+  expect_layout(page, expected)
+}
+
 fn refusal(message: Str) -> CommandResult {
   CommandResult { exit_code: 2, stderr: "margins: {message}\n" }
 }
@@ -253,12 +360,21 @@ test "a wrong height or flow-root is refused, with its line" with scenarios {
     (
       "max-height=1",
       "max-height isn't one of margin-top, border-top, padding-top, text, padding-bottom, "
-        + "border-bottom, margin-bottom, height, min-height, flow-root",
+        + "border-bottom, margin-bottom, height, min-height, flow-root, border-box",
     ),
   )
   page = "block height=4294967295 min-height=0 flow-root\n  block {words}\n"
   with_tool(() => {
     expect run_command("layout -", input: page) == refusal("-: line 2: {reason}")
+  })
+}
+
+test "border-box is refused with a value, or twice, with its line" with scenarios {
+  with_tool(() => {
+    expect run_command("layout -", input: "block height=20 border-box\n  block border-box=1\n")
+      == refusal("-: line 2: border-box takes no value")
+    twice = "block border-box\n\nblock border-box height=20 border-box\n"
+    expect run_command("layout -", input: twice) == refusal("-: line 3: border-box is given twice")
   })
 }
 
@@ -340,6 +456,22 @@ test "prune removes the heights and flow-root that a disagreement doesn't need" 
   page = """
     block margin-top=20 margin-bottom=-15 height=0
     block margin-top=12 text=10 height=7 min-height=30 flow-root
+    """
+  expected = """
+    block margin-top=1 margin-bottom=-1  # both 1..1
+    block margin-top=1                   # old 1..1, new 0..0
+    # Margins 1, -1, 1 merge into 0.
+
+    """
+  with_tool(() => {
+    expect run_command("prune -", input: page) == CommandResult { stdout: expected }
+  })
+}
+
+test "prune removes a border-box that a disagreement doesn't need" with scenarios {
+  page = """
+    block border-box margin-top=20 margin-bottom=-15
+    block border-box margin-top=12 padding-top=4 text=10 height=30
     """
   expected = """
     block margin-top=1 margin-bottom=-1  # both 1..1

@@ -78,8 +78,11 @@ impl Container {
             (self.filled, merge(self.pending, own_margin))
         };
         let above = barrier(&block.top);
-        let wanted = block.height.map_or(content_end - above, i64::from);
-        let content = wanted.max(block.min_height.into());
+        // A border box's heights take in its borders and padding, and the content has what's left.
+        let taken = if block.is_border_box { above + below } else { 0 };
+        let content_of = |height: u32| (i64::from(height) - taken).max(0);
+        let wanted = block.height.map_or(content_end - above, content_of);
+        let content = wanted.max(content_of(block.min_height));
         Measured {
             top_margin: self.top_margin,
             height: above + content + below,

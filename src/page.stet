@@ -10,13 +10,20 @@ pub data Block {
   top: Side = Side {},
   text: u32 = 0,  // The height of the block's own text, which comes before its children.
   bottom: Side = Side {},
-  height: u32? = none,         // The height of its content, which is all that's inside its padding.
-  min_height: u32 = 0,         // The least height of that content, even if `height` is less.
+  height: u32? = none,  // The height of its content, which is all that's inside its padding.
+  min_height: u32 = 0,  // The least height of that content, even if `height` is less.
   is_flow_root: Bool = false,  // Whether it keeps the margins inside it apart from its own.
+  is_border_box: Bool = false,  // Whether both heights take in its borders and padding too.
 }
 
-// The least content that the block can have. If it has a height, it has exactly this much.
-pub fn Block.least_content(self) -> u32 { max(@height else 0, @min_height) }
+pub fn Block.larger_height(self) -> u32 { max(@height else 0, @min_height) }
+
+// The least that the block can measure from edge to edge. If it has a height, it measures exactly
+// this. No height squeezes its borders and padding.
+pub fn Block.least_span(self) -> Int {
+  barriers = @top.barrier() + @bottom.barrier()
+  if @is_border_box { max(barriers, @larger_height()) } else { barriers + @larger_height() }
+}
 
 // Each of a block's lengths, in the order that they're printed.
 pub table Length | word: Str {
@@ -72,17 +79,20 @@ pub fn Block.with_length(self, length: Length, pixels: Int) -> Block? {
 // Each of the bare words that a block may have, in the order that they're printed.
 pub table Flag | word: Str {
   flow_root    | "flow-root"
+  border_box   | "border-box"
 }
 
 pub fn Block.has_flag(self, flag: Flag) -> Bool {
   match flag {
     :flow_root => @is_flow_root
+    :border_box => @is_border_box
   }
 }
 
 pub fn Block.with_flag(self, flag: Flag, is_on: Bool) -> Block {
   match flag {
     :flow_root => Block { ..self, is_flow_root: is_on }
+    :border_box => Block { ..self, is_border_box: is_on }
   }
 }
 

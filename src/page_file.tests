@@ -58,6 +58,11 @@ test "flow-root is a bare word, which is given once" {
   expect parse("block {word}") fails BadLine { problem: :flag_with_value(:flow_root), .. }
 }
 
+test "border-box is printed after flow-root, and the heights are printed as they were given" {
+  expect text_for(parse("block border-box flow-root min-height=3 height=1 padding-top=8"))
+    == "block padding-top=8 height=1 min-height=3 flow-root border-box\n"
+}
+
 test "a wrong number is refused" {
   word = each(
     "text",

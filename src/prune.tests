@@ -61,7 +61,11 @@ fn expect_well_pruned(page: Page) {
 
   for at, kept in small.blocks {
     expect not disagree(small.without(at, at + 1).blocks)
-    for plainer in [Block { ..kept, height: none }, Block { ..kept, is_flow_root: false }] {
+    for plainer in [
+      Block { ..kept, height: none },
+      Block { ..kept, is_flow_root: false },
+      Block { ..kept, is_border_box: false },
+    ] {
       expect plainer == kept or not disagree(with_block(small, at, plainer).blocks)
     }
 
@@ -161,7 +165,8 @@ test "a page that only just disagrees is pruned, wherever that is and whatever i
   outer.height = none  // It would hide the disagreement.
   (depth, height) = (outer.depth + 1, Int(outer.text) + lines.sum(line => Int(line)) + 1)
   minimum = least % height
-  outer.min_height = u32(minimum)
+  frame = outer.top.barrier() + outer.bottom.barrier()
+  outer.min_height = u32(if outer.is_border_box { minimum + frame } else { minimum })
 
   for line in lines {
     blocks.push(

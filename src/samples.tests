@@ -18,6 +18,7 @@ pub data Sketch {
   height: Thickness,  // Zero is a height too.
   min_height: Thickness,
   flow_root: Thickness,
+  is_border_box: Bool,
 }
 
 pub data SideSketch { margin: Int where -9 <= it <= 9, border: Thickness, padding: Thickness }
@@ -43,6 +44,7 @@ pub fn page_of(sketches: [Sketch]) -> Page {
       height: u32.of(2 * sketch.height),
       min_height: 3 * pixels(sketch.min_height),
       is_flow_root: sketch.flow_root > 0,
+      is_border_box: sketch.is_border_box,
     })
   }
 
@@ -51,7 +53,14 @@ pub fn page_of(sketches: [Sketch]) -> Page {
 
 // Heights and flow roots cut groups of margins short, so a test tries its page without them too.
 fn each_kind_of_page(blocks: [Block]) -> Page {
-  plain = blocks.map(drawn => Block { ..drawn, height: none, min_height: 0, is_flow_root: false })
+  plain = blocks.map(drawn => Block {
+    ..drawn,
+    height: none,
+    min_height: 0,
+    is_flow_root: false,
+    is_border_box: false,
+  })
+
   Page { blocks: if each(false, true) { blocks } else { plain } }
 }
 
