@@ -98,6 +98,57 @@ test "in both versions, what's in a flow root of fixed height moves nothing outs
   expect outside == by_both_versions(Page { blocks: bare })
 }
 
+// Takes a border box's borders and padding off its heights, as people did by hand.
+fn as_content_box(one: Block) -> Block {
+  if not one.is_border_box { return one }
+
+  frame = one.top.barrier() + one.bottom.barrier()
+  Block {
+    ..one,
+    height: one.height.map(height => u32(max(height - frame, 0))),
+    min_height: u32(max(one.min_height - frame, 0)),
+    is_border_box: false,
+  }
+}
+
+test "in both versions, border-box is the same as subtracting the borders and padding by hand" (
+  sketches: [Sketch],
+  loose: [Block],
+) {
+  for page in [page_of(sketches), nested(loose)] {
+    by_hand = Page { blocks: page.blocks.map(one => as_content_box(one)) }
+    expect by_both_versions(page) == by_both_versions(by_hand)
+  }
+}
+
+test "both versions follow the model for a border box with heights near its borders and padding" {
+  // The borders and padding come to 0, 2, 3 or 5.
+  (above, below): (u32, u32) = (each(0, 2), each(0, 3))
+  contents: List<Block> = each(
+    [],
+    [block(top: 1, bottom: 2, depth: 1)],
+    [block(top: 1, bottom: 2, text: 1, depth: 1)],
+    [block(top: -9, text: 1, depth: 1)],
+  )
+  is_flow_root = each(false, true)
+  for height in -1..=10 {
+    for min_height in 0..=10 {
+      box = Block {
+        top: Side { margin: 4, border: above },
+        bottom: Side { margin: 7, padding: below },
+        height: u32.of(height),
+        min_height: u32(min_height),
+        is_flow_root,
+        is_border_box: true,
+      }
+
+      blocks = [box] + contents + [block(text: 1)]
+      expected = css_model.lay_out(blocks)
+      expect by_both_versions(Page { blocks }) == [expected, expected]
+    }
+  }
+}
+
 test "the old engine agrees if no margins have opposite signs" (sketches: [Sketch]) {
   sign: i32 = each(1, -1)
   var blocks = copy page_of(sketches).blocks
