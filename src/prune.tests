@@ -124,6 +124,17 @@ test "a minimum that hides all but a pixel of a disagreement is pruned away" {
     == [block(top: 1, bottom: -1), block(top: 1)]
 }
 
+// Without the word, or with any less padding on top, the minimum would hold both versions open.
+test "a disagreement that only shows because of border-box is pruned too" {
+  contents = [block(bottom: 20, text: 10, depth: 1), block(top: -15, bottom: 12, depth: 1)]
+  barrier = each_barrier()
+  min_height = u32(1000 + 21 + barrier.bottom.barrier())
+  outer = Block { ..barrier, top: Side { padding: 1000 }, min_height, is_border_box: true }
+  expect not disagree([Block { ..outer, is_border_box: false }] + contents)
+  expect not disagree([Block { ..outer, top: Side { padding: 999 } }] + contents)
+  expect pruned([outer] + contents) == [block(top: 1, bottom: -1), block(top: 1)]
+}
+
 // Without negative margins, these blocks bring no disagreement of their own.
 fn without_negative_margins(page: Page) -> List<Block> {
   page.blocks.map(drawn => Block {

@@ -43,10 +43,15 @@ sed 's/padding-bottom=1/min-height=50000 flow-root/; s/text=1$/height=1/; s/-110
   narrow > heights
 sed 's/ height=1/ min-height=1/' heights > minimums
 
+# And this, where all of those are border boxes, and their heights take in their padding.
+sed 's/min-height=50000/padding-top=7 min-height=50007 border-box/
+  s/ height=1/ padding-top=1 height=1 border-box/' heights > boxes
+
 "$PROGRAM" generate 1 --blocks 1000000 --extended > extended
 test "$(grep -c flow-root extended)" -gt 10000
+sed 's/$/ border-box/' extended > extended-boxes
 
-for page in long deep generated narrow bordered heights minimums extended; do
+for page in long deep generated narrow bordered heights minimums boxes extended extended-boxes; do
   "$PROGRAM" prune "$page" > small
   expect_tiny_mismatch small
 done
@@ -67,3 +72,7 @@ for report in findings extended-findings; do
   test -f "$report.example10"
   for example in "$report".example*; do expect_tiny_mismatch "$example"; done
 done
+
+# Extended pages and their report are byte for byte what they were before there was border-box.
+test "$(cksum < extended)" = '3210199701 13667031'
+test "$(cksum < extended-findings)" = '2182571859 3045'
