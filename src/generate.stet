@@ -23,6 +23,9 @@ pub fn numbered_page(
     block.height is none and block.min_height == 0 and not block.is_flow_root
   }
 
+  // No page has border-box.
+  claim every block in result.blocks { not block.is_border_box }
+
   var rng = random.stream(seed, number), blocks = List<Block>()
   for _ in 0..=rng.below(most_blocks) {
     var depth = deepest_after(blocks)

@@ -22,12 +22,25 @@ pub fn lay_out(page: Page) -> List<Position> {
     result[at].bottom - result[at].top >= placement.frame(block)
   }
 
-  // Whatever is inside a block, it has at least its minimum of content. If it has a height, it has
-  // exactly the larger of the two.
+  // Whatever is inside a block without border-box, it has at least its minimum of content. If it
+  // has a height, it has exactly the larger of the two.
   claim every at, block in page.blocks {
     content = result[at].bottom - result[at].top - placement.frame(block)
-    content >= block.min_height
-      and if block.height is some(height) { content == max(height, block.min_height) }
+    if not block.is_border_box {
+      content >= block.min_height
+        and if block.height is some(height) { content == max(height, block.min_height) }
+    }
+  }
+
+  // With border-box, the same goes for the whole block, unless its borders and padding are taller.
+  claim every at, block in page.blocks {
+    whole = result[at].bottom - result[at].top
+    if block.is_border_box {
+      whole >= block.min_height
+        and if block.height is some(height) {
+          whole == max(max(height, block.min_height), placement.frame(block))
+        }
+    }
   }
 
   // If a block and its first child each begin with a border, padding or text, the child's top

@@ -89,8 +89,9 @@ pub spec fn gap_top(page_edges: [Edge], above: [Int], start: Int, to: Int) -> In
   if edge.twin >= above.size { return so_far }
 
   without_content = above[edge.twin] + frame(edge.block)
-  held_open = without_content + edge.block.min_height
-  max(if edge.block.height is some(height) { without_content + height } else { so_far }, held_open)
+  measured_from = if edge.block.is_border_box { above[edge.twin] } else { without_content }
+  held_open = max(without_content, measured_from + edge.block.min_height)
+  max(if edge.block.height is some(height) { measured_from + height } else { so_far }, held_open)
 }
 
 // The level of one of a group's edges, if the solid thing above the group ends at `start`.

@@ -29,8 +29,9 @@ pub spec fn has_room(page_edges: [Edge], levels: [Int]) -> Bool {
 }
 
 pub spec fn fits(block: Block, content: Int) -> Bool {
-  content >= block.min_height
-    and if block.height is some(height) { content == max(height, block.min_height) }
+  taken = if block.is_border_box { frame(block) } else { 0 }
+  least = max(block.min_height - taken, 0)
+  content >= least and if block.height is some(height) { content == max(height - taken, least) }
 }
 
 pub proof fn room_is_kept(page_edges: [Edge], group: Group, levels: [Int], start: Int) {
