@@ -228,3 +228,55 @@ pub proof fn solid_blocks_are_never_empty(page: Page) {
     }
   }
 }
+
+// Giving border-box to any blocks, or taking it away, leaves every margin in the same group.
+pub proof fn border_box_never_changes_groups(one: Page, other: Page) {
+  require one.blocks.size == other.blocks.size
+  require every at, block in one.blocks { is_alike(block, other.blocks[at]) }
+
+  spec (a, b) = (of(one), of(other))
+  claim groups(a) == groups(b)
+  claim every at, edge in a { edge.owner == b[at].owner and edge.end == b[at].end }
+
+  prove every at in 0..a.size { a[at].end == b[at].end } by {
+    prove belongs(a, one.blocks, at) and belongs(b, other.blocks, at)
+  }
+
+  same_twins(a, b, a.size)
+  prove every at in 0..a.size { a[at].twin == b[at].twin }
+  prove every at in 0..a.size { a[at].owner == b[at].owner }
+  prove every at in 0..a.size { is_alike(a[at].block, b[at].block) }
+  same_groups(a, b, min(groups(a).size, groups(b).size))
+}
+
+// The blocks are the same, apart from border-box.
+spec fn is_alike(one: Block, other: Block) -> Bool {
+  Block { ..one, is_border_box: other.is_border_box } == other
+}
+
+// A row of tops and bottoms can only be paired off in one way.
+proof fn same_twins(a: [Edge], b: [Edge], count: Size) {
+  require count <= a.size == b.size
+  require is_paired(a) and twins_match(a) and is_nested(a)
+  require is_paired(b) and twins_match(b) and is_nested(b)
+  require every at in 0..a.size { a[at].end == b[at].end }
+
+  claim every at in 0..count {
+    if a[at].end is :bottom { a[at].twin == b[at].twin }
+  }
+
+  if count > 0 { same_twins(a, b, count - 1) }
+}
+
+proof fn same_groups(a: [Edge], b: [Edge], count: Size) {
+  require a.size == b.size
+  require every at, edge in a {
+    edge.end == b[at].end and edge.twin == b[at].twin and is_alike(edge.block, b[at].block)
+  }
+
+  require count <= min(groups(a).size, groups(b).size)
+
+  claim every at in 0..count { groups(a)[at] == groups(b)[at] }
+
+  if count > 0 { same_groups(a, b, count - 1) }
+}
