@@ -243,9 +243,7 @@ pub proof fn border_box_never_changes_groups(one: Page, other: Page) {
   }
 
   same_twins(a, b, a.size)
-  prove every at in 0..a.size { a[at].twin == b[at].twin }
   prove every at in 0..a.size { a[at].owner == b[at].owner }
-  prove every at in 0..a.size { is_alike(a[at].block, b[at].block) }
   same_groups(a, b, min(groups(a).size, groups(b).size))
 }
 

@@ -170,6 +170,8 @@ fn place_group(page_edges: [Edge], group: Group, start: Int, edit levels: List<I
   var gap_top = start
   while levels.size < group.to and page_edges[levels.size].twin < group.to {
     invariant gap_top == placement.gap_top(page_edges, old levels, start, levels.size)
+
+    // The edges so far are where the rules put them.
     invariant every at in group.from..levels.size {
       levels[at] == placement.level(page_edges, group, old levels, start, at)
     }
