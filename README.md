@@ -35,8 +35,8 @@ pixels down the page.
 | `prune FILE` | Prunes a page of your own. |
 
 `--blocks` may be from 1 to 1,000,000. A page that's read from a file has no limit. With
-`--extended`, some of the generated blocks have `height`, `min-height` or `flow-root`. The same
-seed, number and options give the same page in both commands.
+`--extended`, some of the generated blocks have `height`, `min-height` or `flow-root`. None has
+`border-box`. The same seed, number and options give the same page in both commands.
 
 FILE can be `-`, as in `tmp/main generate 4 | tmp/main layout -`. The exit code is 0 whether or not
 the versions disagree, 1 if `prune` has nothing to prune, 2 for bad input and 3 if any output
@@ -70,7 +70,7 @@ last line.
         block margin-top=12 text=30
 
 A block can also have any mixture of these. Both heights measure its content, which is all that lies
-between its top and bottom padding, including its text.
+between its top and bottom padding, including its text, unless it has `border-box` (see below).
 
 - **`height=N`.** The content is exactly that tall. Text and children may overflow it, and what
   follows starts from the block's bottom edge. Its top margin merges with its first child's as
@@ -88,6 +88,18 @@ margins never merge. If its children are all empty and their margins merge with 
 don't merge with its bottom one. A block that would be empty without `height=0` is still empty with
 it, and every margin merges through it.
 
+### Heights from edge to edge
+
+    block padding-top=12 padding-bottom=12 border-bottom=1 height=64 border-box
+
+With `border-box`, which takes no value, `height` and `min-height` measure the whole block. That
+takes in its borders and padding, but not its margins. So this block is 64 pixels tall, where
+without the word it's 89. The larger height still wins, and text and children may still overflow.
+
+As in CSS, a block is never shorter than its own borders and padding, so with `height=10` this one
+would be 25 pixels tall. The word doesn't apply to a block's children, never changes which margins
+merge, and moves nothing on a block with neither height.
+
 ## What's proved
 
 These hold for every run that finishes, and doesn't panic or run out of memory.
@@ -101,12 +113,17 @@ These hold for every run that finishes, and doesn't panic or run out of memory.
 - No margin inside a `flow-root` block merges with that block's own, or with any outside it. A
   block's own two margins never merge if it has `flow-root`, or either height above zero
   (src/edges.stet).
+- Adding `border-box` to any blocks, or taking it away, never changes which margins merge
+  (src/edges.stet).
 - Every block's top and bottom are exactly where the rules in src/placement.stet put them. Those say
   where each gap starts and ends, where empty blocks sit, and when a block is held open. That they
   are CSS's rules is only tested (src/layout.stet).
 - No block is shorter than its own borders and padding.
-- A block with `height` has exactly that much content, or its `min-height` if that's larger, and no
-  block has less than its `min-height`, whatever is inside it.
+- Without `border-box`, a block with `height` has exactly that much content, or its `min-height` if
+  that's larger, and no block has less than its `min-height`, whatever is inside it.
+- With `border-box`, a block is at least as tall as its `min-height`. If it has a `height`, it's
+  exactly as tall as the largest of that, its `min-height`, and its borders and padding together,
+  whatever is inside it.
 - If a block and its first child each begin with a border, padding or text, the child begins exactly
   its own top margin below that part of its parent.
 
@@ -117,7 +134,7 @@ These hold for every run that finishes, and doesn't panic or run out of memory.
   that was seen first (src/survey.stet). The output is always the report of that whole list, and of
   the number of pages that were tried (src/main.stet). What the report says is only tested.
 - A generated page has from one block to the number that was asked for. Unless it's extended, it has
-  no heights, minimums or flow roots (src/generate.stet).
+  no heights, minimums or flow roots. It never has `border-box` (src/generate.stet).
 - `layout` and `prune` parse all the text that they read, and each line that has anything before its
   comment gives a block, or else the page is refused (src/page_file.stet). They refuse a page with
   no blocks too (src/main.stet). Splitting the text into lines, and what's read from each, are only
@@ -145,10 +162,10 @@ These hold for every run that finishes, and doesn't panic or run out of memory.
 
 ## What's only tested
 
-- That the layout's rules are those of CSS 2.1. The whole layout is compared with a slow model of
-  them, but hasn't been compared with a browser.
+- That the layout's rules are those of CSS 2.1 and `box-sizing`. The whole layout is compared with
+  a slow model of them, but hasn't been compared with a browser.
 - The Rust code. It merges margins two at a time, and agrees with the new layout unless three or more
-  margins of mixed signs touch. That includes how it treats heights and flow roots.
+  margins of mixed signs touch. That includes how it treats heights, flow roots and `border-box`.
 - That pruning ends, with a page of at most three blocks that needs each of its blocks and words,
   and whose lengths come to three pixels. That it still disagrees once it's saved and read back.
 - That a page gives the same answer whichever line ends it uses.
