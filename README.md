@@ -127,31 +127,29 @@ These hold for every run that finishes, and doesn't panic or run out of memory.
 - If a block and its first child each begin with a border, padding or text, the child begins exactly
   its own top margin below that part of its parent.
 
-**The commands:**
-- `compare` tries each of the pages that were asked for, once, and prunes one exactly when the two
-  versions' answers differ. Each such page is counted once, under the example that it prunes to.
-  Each example has the number of its first page. The commonest come first, and a tie goes to the one
-  that was seen first (src/survey.stet). The output is always the report of that whole list, and of
-  the number of pages that were tried (src/main.stet). What the report says is only tested.
-- A generated page has from one block to the number that was asked for. Unless it's extended, it has
+**The commands** (src/main.stet, unless another file is named):
+- The command that runs is the one that was asked for. For `compare`, it's also proved that it uses
+  the options that it was given.
+- `compare` tries each page once, and prunes it exactly when the two versions disagree on it. It
+  counts each such page once, under the example that it prunes to, and keeps the number of each
+  example's first page. The commonest examples come first, and a tie goes to the one that was seen
+  first. The report is made from that whole list (src/survey.stet).
+- A generated page has at least one block, and no more than its limit. Unless it's extended, it has
   no heights, minimums or flow roots. It never has `border-box` (src/generate.stet).
-- `layout` and `prune` parse all the text that they read, and each line that has anything before its
-  comment gives a block, or else the page is refused (src/page_file.stet). They refuse a page with
-  no blocks too (src/main.stet). Splitting the text into lines, and what's read from each, are only
-  tested.
-- `layout` prints the page that it read, and then says that the versions agree exactly when every
-  block has the same top and the same bottom in both (src/main.stet, src/report.stet).
-- What `prune` shows is what it pruned from the page that it read, and the versions' answers for it
-  differ (src/main.stet).
-- Where `layout` or `prune` shows a page, every block has its line, in order. It's marked "both"
-  exactly when its top and bottom are the same in the two versions, and otherwise shows each
-  version's own (src/report.stet). How the block's lengths are written is only tested.
-- Below that, the "Margins … merge into …" notes have a line for each group with two or more margins
-  that aren't zero, which lists them all and gives their merged gap (src/report.stet).
-- The command that runs is the one that was read from the command line, with its options.
-- Once a command has its output, it writes all of it and exits with 0, or the write fails and it
-  exits with 3. No command line, even one that asks for help, gives 0 without a write that succeeded
-  (src/main.stet).
+- In `layout` and `prune`, each line that has anything before its comment becomes a block, or else
+  the whole page is refused (src/page_file.stet). A page with no blocks is always refused.
+- `layout` shows the page that it read, and says that the versions agree exactly when every block
+  has the same top and the same bottom in both (src/report.stet).
+- If `prune` shows an example, it's the result of pruning the page that it read.
+- When `layout` or `prune` shows a page, each block gets a line, in order. The line is marked "both"
+  exactly when the block's top and bottom are the same in the two versions, and otherwise gives each
+  version's own (src/report.stet).
+- Below the page, each group with two or more margins that aren't zero gets a "Margins … merge into
+  …" note, which lists those margins and gives their merged gap (src/report.stet).
+- A command that has its output either writes all of it and exits with 0, or fails to and exits
+  with 3. Nothing exits with 0 without a successful write, not even help.
+
+The rest of reading the input and printing the answer is only tested, as listed below.
 
 ## What's checked as it runs
 
@@ -168,7 +166,11 @@ These hold for every run that finishes, and doesn't panic or run out of memory.
   margins of mixed signs touch. That includes how it treats heights, flow roots and `border-box`.
 - That pruning ends, with a page of at most three blocks that needs each of its blocks and words,
   and whose lengths come to three pixels. That it still disagrees once it's saved and read back.
-- That a page gives the same answer whichever line ends it uses.
-- The rest of generating, reading and printing pages, and `compare`'s report.
-- Reading the command line, including the limit on `--blocks`, the help's text, the rest of what
-  each command does with it, and exit codes 1 and 2.
+- That `prune` says that there's nothing to prune only when the versions agree.
+- Reading a page: opening the file that was named, splitting it into lines at any kind of line end,
+  reading each block's indent and words, and accepting every valid page.
+- Printing each block's indent and words, and what `compare`'s report says.
+- That `generate` uses its number and options, and so prints the page that `compare` tried. How
+  varied the generated pages are.
+- Reading the command line, including the limit on `--blocks`. The help's text, and exit codes 1
+  and 2.
