@@ -1,5 +1,36 @@
 # Reviews
 
+## 2027-01-09, second review, at 82eb328
+
+No new bug was found. The code hasn't changed since the review below, so its slow pruning is still
+there (4 s at `n` = 8,000), and its two questions for the owner are still open.
+
+### What was tried, and was right
+
+- **Pages on which pruning could stop before they're tiny.** A scratch copy of the layouts and of
+  pruning's steps went through 18 billion pages, with every nesting of two to seven blocks, and found
+  none. Margins ran from -12 to 12 on two blocks, down to -1 to 1 on seven. Up to four blocks, each
+  was one of ten kinds, with text, padding, heights, `flow-root` or `border-box`, and larger pages had
+  fewer kinds. The copy matched the program on 3,000 layouts, and on which of 1,596 mismatches can't
+  be pruned further.
+- **Pruning's speed** on 13 other shapes of page, of 3,000 to 100,000 blocks: rows of cards, long runs
+  of spacers, errors that cancel or that heights hide, deep flow roots, and two narrow disagreements
+  on one page. Each became three pixels in 0.2 s or less.
+- **"Stays exactly as it is".** `compare` prints the same bytes as builds from before each of the last
+  three tickets, with three sets of options. So does `--extended`, against the build before
+  `border-box`.
+- **Size.** A file of 4.4 GB, nested 66,000 deep, took 17 s in `layout` and 10 s in `prune`.
+  `compare --extended` on 3,000,000 pages used 13 MB, and its 14 examples were tiny and still
+  disagreed when read back.
+- **How it's run.** Non-blocking pipes with a slow writer or reader, a socket, a terminal, input that
+  was already partly read, an empty environment, a deleted working folder, being suspended and
+  resumed, and 16 runs at once. File names such as `-x`, `help`, `./-`, and ones with a newline or
+  bad UTF-8. Seeds and page numbers at the ends of 64 bits.
+
+One oddity isn't counted as a bug. Under a very small limit on file size (`ulimit -f 10`), the call to
+the Rust half fails with "too many open files", which names the wrong limit. The exit code is 101, as
+README.md says for a Rust half that dies.
+
 ## 2027-01-09, at 41e329f
 
 One bug was found, which is slow pruning on a contrived page. No wrong answer was found.
