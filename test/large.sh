@@ -56,6 +56,22 @@ for page in long deep generated narrow bordered heights minimums boxes extended 
   expect_tiny_mismatch small
 done
 
+# One group has 100,001 margins of -1, and the versions would agree without any one of them.
+awk -v n=100000 'BEGIN {
+  print "block text=10 margin-bottom=" n - 1
+  print "block"
+  print "  block margin-top=" n
+  for (i = 0; i <= n; i++) print "  block margin-top=-1"
+}' > group
+sed -E 's/(top|bottom)=/&-/; s/--//' group > swapped
+sed 's/top=-1/bottom=-1/' group > bottoms
+awk '/=-1/ { print "  block"; $0 = "  " $0 } { print }' group > wrapped
+
+for page in group swapped bottoms wrapped; do
+  timeout 10 "$PROGRAM" prune "$page" > small
+  expect_tiny_mismatch small
+done
+
 # All of many pages are tried. The count came from running both versions on each, outside compare.
 "$PROGRAM" compare --pages 50000 > findings
 grep -qF '# Compared 50,000 pages. The two versions disagree on 19,258, ' findings
