@@ -1,4 +1,5 @@
 import ./css_model
+import ./generate
 import ./old_engine { OldEngine }
 import ./page { Block, Side }
 import ./samples { Sketch, block, nested, page_of }
@@ -53,7 +54,12 @@ fn expect_well_pruned(page: Page) {
   expect (found is not none) == disagree(page.blocks)
 
   small = prune(found else return).page()
-  expect disagree(small.blocks) and small.blocks.size <= page.blocks.size
+  expect small.blocks.size <= page.blocks.size
+  expect_tiny(small)
+}
+
+fn expect_tiny(small: Page) {
+  expect disagree(small.blocks)
 
   // It takes three margins to go wrong, and a pixel each is enough.
   expect small.blocks.size <= 3
@@ -194,4 +200,59 @@ test "a page that only just disagrees is pruned, wherever that is and whatever i
 
   expect disagree(blocks)
   expect_well_pruned(Page { blocks })
+}
+
+// Pruning's time goes into laying out pages, so this counts their blocks.
+fn blocks_laid_out() -> Int { OldEngine.lay_out.calls.sum(call => call.args.blocks.size) }
+
+// The work has to be in proportion to the page's length.
+fn expect_quickly_pruned(mismatch: Mismatch) {
+  before = blocks_laid_out()
+  small = prune(mismatch).page()
+  expect blocks_laid_out() - before <= 10 * mismatch.page().blocks.size + 200
+  expect_tiny(small)
+}
+
+// An empty block with one margin, inside some bare ones.
+data Spacer { wrappers: Int where 0 <= it <= 2, end: edges.End }
+type Spacers = List<Spacer> where it.size > 0
+
+// The old engine lets each spacer take a pixel off a long margin. It takes all of them to get past
+// zero, and until then the margin above hides the error.
+test "a long group that only just disagrees is pruned quickly, whatever its spacers are" (
+  above: [Sketch],
+  spacers: Spacers,
+  is_swapped: Bool,
+  below: [Sketch],
+) {
+  set_time_limit(120s)
+
+  (count, pixel): (i32, i32) = (100, if is_swapped { -1 } else { 1 })
+  var blocks = without_negative_margins(page_of(above))
+  blocks.push(block(bottom: (count - 1) * pixel, text: 10))
+  blocks.push(block())
+  blocks.push(block(top: count * pixel, depth: 1))
+  for at in 0..=count {
+    spacer = spacers[at % spacers.size]
+    for depth in 1..=spacer.wrappers { blocks.push(block(depth: depth)) }
+    depth = spacer.wrappers + 1
+    blocks.push(match spacer.end {
+      :top => block(top: -pixel, depth: depth)
+      :bottom => block(bottom: -pixel, depth: depth)
+    })
+  }
+
+  blocks.push(block(text: 1))
+  blocks.append(without_negative_margins(page_of(below)))
+  expect_quickly_pruned(Mismatch.find(Page { blocks }) else panic("the versions should disagree"))
+}
+
+// A page can be long without being made to be hard, and its lengths can be huge.
+test "any long page is pruned quickly" (sketches: [Sketch; 13], loose: [Block; 13], seed: Int) {
+  set_time_limit(120s)
+
+  generated = generate.numbered_page(seed, 1, 200, extended: seed % 2 == 0)
+  for page in [page_of(sketches), nested(loose), generated] {
+    if page.blocks.size > 12 and Mismatch.find(page) is some(found) { expect_quickly_pruned(found) }
+  }
 }
