@@ -10,9 +10,9 @@ None.
 3. Margins with none of those between them always merge, even through empty blocks and between
    parents and children, unless rule 14, 15 or 16 keeps them apart.
 4. Every pruned example, saved and read back, still makes the two versions disagree, and is tiny,
-   however narrowly its page disagreed. It has at most three blocks, and its lengths, heights
-   included, come to three pixels. It keeps `height`, `min-height`, `flow-root` or `border-box`
-   only if the versions would agree without that word.
+   however narrowly its page disagreed and however long its group of margins was. It has at most
+   three blocks, and its lengths, heights included, come to three pixels. It keeps `height`,
+   `min-height`, `flow-root` or `border-box` only if the versions would agree without that word.
 5. Every generated page on which the versions disagree is pruned and reported, and no other is.
 6. No block is shorter than its own borders and padding, whatever the negative margins inside it,
    and even if it has `border-box` and a `height` that's less than they are.
@@ -51,5 +51,7 @@ None.
 - Below a page, each group with two or more margins that aren't zero gets a note of its merged gap.
 - Pruning may move a margin to an earlier edge, or put a blank block in place of a block's bottom
   border, bottom padding or `flow-root`, so an example needn't be a part of its page.
+- A page of more than 12 blocks is first cut down to three margins of the first group whose wrong gap
+  shows. A shorter page isn't, so that the examples in `compare`'s usual reports stay the same.
 - With `--extended`, about one block in four has a height, a minimum or `flow-root`, and each
   mixture of them is as likely as any other. No generated block has `border-box`.

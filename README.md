@@ -34,9 +34,10 @@ pixels down the page.
 | `layout FILE` | Shows where both versions put a page's blocks. |
 | `prune FILE` | Prunes a page of your own. |
 
-`--blocks` may be from 1 to 1,000,000. A page that's read from a file has no limit. With
-`--extended`, some of the generated blocks have `height`, `min-height` or `flow-root`. None has
-`border-box`. The same seed, number and options give the same page in both commands.
+`--blocks` may be from 1 to 1,000,000. A page that's read from a file has no limit, and the time that
+it takes to prune is in proportion to its length. With `--extended`, some of the generated blocks
+have `height`, `min-height` or `flow-root`. None has `border-box`. The same seed, number and options
+give the same page in both commands.
 
 FILE can be `-`, as in `tmp/main generate 4 | tmp/main layout -`. The exit code is 0 whether or not
 the versions disagree, 1 if `prune` has nothing to prune, 2 for bad input and 3 if any output
@@ -166,6 +167,7 @@ The rest of reading the input and printing the answer is only tested, as listed 
   margins of mixed signs touch. That includes how it treats heights, flow roots and `border-box`.
 - That pruning ends, with a page of at most three blocks that needs each of its blocks and words,
   and whose lengths come to three pixels. That it still disagrees once it's saved and read back.
+- That pruning takes time in proportion to the page's length, even if it only just disagrees.
 - That `prune` says that there's nothing to prune only when the versions agree.
 - Reading a page: opening the file that was named, splitting it into lines at any kind of line end,
   reading each block's indent and words, and accepting every valid page.

@@ -452,6 +452,20 @@ test "a page that only just disagrees above a bottom border prunes to a tiny one
   })
 }
 
+test "a short group that only just disagrees is pruned by small steps alone" with scenarios {
+  page = "block text=10 margin-bottom=3\nblock\n  block margin-top=4\n"
+    + "  block margin-top=-1\n".repeat(5)
+  expected = """
+    block margin-top=1 margin-bottom=-1  # both 1..1
+    block margin-top=-1                  # old -1..-1, new 0..0
+    # Margins 1, -1, -1 merge into 0.
+
+    """
+  with_tool(() => {
+    expect run_command("prune -", input: page) == CommandResult { stdout: expected }
+  })
+}
+
 test "prune removes the heights and flow-root that a disagreement doesn't need" with scenarios {
   page = """
     block margin-top=20 margin-bottom=-15 height=0

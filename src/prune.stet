@@ -1,13 +1,19 @@
 // Prunes a mismatch to a small test case. Each step proposes a simpler page and runs both versions
 // on it. Only a page on which they still disagree can be a Mismatch, so no other can be kept.
 import ./comparison { Comparison, Mismatch }
-import ./edges { Edge }
-import ./page { Block, Flag, Length, Page }
+import ./edges { Edge, Group }
+import ./page { Block, Flag, Length, Page, Side }
+
+// A page of up to this many blocks is pruned by small steps alone, so that the examples in
+// compare's usual reports stay the same.
+const longest_short_page = 12
 
 // Every step that's kept removes a block or a word, trades a block that has a barrier for a blank
 // one, shortens a length or moves a margin up the page, so this comes to an end.
 pub fn prune(take mismatch: Mismatch) -> Mismatch {
   var best = mismatch
+  if best.page().blocks.size > longest_short_page { keep_three_margins(edit best) }
+
   loop {
     before = copy best.page()
     remove_blocks(edit best)
@@ -24,6 +30,53 @@ pub fn prune(take mismatch: Mismatch) -> Mismatch {
 fn keep_if_mismatch(edit best: Mismatch, candidate: Page) -> Bool {
   best = Mismatch.find(candidate) else return false
   true
+}
+
+// A disagreement can need every margin of a long group, and then finding that no block can go takes
+// a try for each. So this goes straight to three of the group's margins, and makes each a pixel.
+//
+// Three such margins go wrong if two of opposite signs merge first, since they cancel and leave the
+// third. The old engine's last merge in a group joins an earlier part to a later one, and it can
+// only get a gap wrong if one of those has both signs. If that's the earlier part, the group's
+// first positive and negative margins merge before its last margin joins them. If it's the later
+// part, the same goes from the other end.
+fn keep_three_margins(edit best: Mismatch) {
+  page_edges = edges.of(best.page())
+  group = first_wrong_group(page_edges, best.comparison) else return
+  downward = page_edges[group.from..group.to].filter(edge => edge.margin() != 0)
+  for order in [downward, downward.reversed()] {
+    positive = order.first_where(edge => edge.margin() > 0) else return
+    negative = order.first_where(edge => edge.margin() < 0) else return
+    candidate = skeleton(page_edges, [positive, negative, order[order.size - 1]])
+    if keep_if_mismatch(edit best, candidate) { return }
+  }
+}
+
+// A wrong gap first shows at a top edge in its group, or else at the bottom edge just below it.
+fn first_wrong_group(page_edges: [Edge], comparison: Comparison) -> Group? {
+  at = try page_edges.find_where(edge => is_misplaced(edge, comparison))
+  inside = if page_edges[at].end is :top { at } else { at - 1 }
+  edges.groups(page_edges).first_where(group => inside < group.to)
+}
+
+// Returns a page that's bare apart from a pixel of the margin at each of the kept edges. The blocks
+// around those stay, since they decide the order of merging, and a blank one below shows the gap.
+fn skeleton(page_edges: [Edge], kept: [Edge]) -> Page {
+  var blocks = List<Block>()
+  for at, edge in page_edges {
+    is_around_kept = edge.end is :top and kept.any(inner => at <= inner.twin <= edge.twin)
+    if not is_around_kept { continue }
+
+    (top, bottom) = (bare_side(edge, kept), bare_side(page_edges[edge.twin], kept))
+    blocks.push(Block { depth: edge.block.depth, top, bottom })
+  }
+
+  blocks.push(Block {})
+  Page { blocks }
+}
+
+fn bare_side(edge: Edge, kept: [Edge]) -> Side {
+  Side { margin: if kept.has(edge) { edge.margin().sign() } else { 0 } }
 }
 
 // Long runs go first, so that a large page takes few tries.

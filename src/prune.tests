@@ -58,12 +58,16 @@ fn expect_well_pruned(page: Page) {
   expect_tiny(small)
 }
 
+fn total_pixels(page: Page) -> Int {
+  page.blocks.sum(kept => Length.all.sum(length => kept.get(length).abs()))
+}
+
 fn expect_tiny(small: Page) {
   expect disagree(small.blocks)
 
   // It takes three margins to go wrong, and a pixel each is enough.
   expect small.blocks.size <= 3
-  expect small.blocks.sum(kept => Length.all.sum(length => kept.get(length).abs())) == 3
+  expect total_pixels(small) == 3
 
   for at, kept in small.blocks {
     expect not disagree(small.without(at, at + 1).blocks)
@@ -200,6 +204,55 @@ test "a page that only just disagrees is pruned, wherever that is and whatever i
 
   expect disagree(blocks)
   expect_well_pruned(Page { blocks })
+}
+
+fn three_margins_of(blocks: List<Block>) -> List<Block> {
+  var best = Mismatch.find(Page { blocks }) else panic("the versions should disagree")
+  keep_three_margins(edit best)
+  best.page().blocks
+}
+
+test "three margins are kept from a group whose earlier part has both signs" {
+  blocks = [block(top: 20, bottom: 9), block(top: -15), block(), block(top: 3, bottom: 12), block()]
+  expect three_margins_of(blocks) == [block(top: 1), block(top: -1), block(bottom: 1), block()]
+}
+
+test "three margins are kept from a group whose later part has both signs, with their parent" {
+  blocks = [
+    block(bottom: 12, text: 10),
+    block(),
+    block(top: 20, depth: 1),
+    block(top: -15, text: 10, depth: 1),
+  ]
+  expect three_margins_of(blocks)
+    == [block(bottom: 1), block(), block(top: 1, depth: 1), block(top: -1, depth: 1), block()]
+}
+
+test "the three margins come from the gap that showed, even if only a bottom edge shows it" {
+  hidden = [
+    Block { height: 9 },
+    block(bottom: -20, text: 10, depth: 1),
+    block(top: 15, bottom: -12, depth: 1),
+  ]
+  shown = [
+    each_barrier(),
+    block(bottom: 20, text: 10, depth: 1),
+    block(top: -15, bottom: 12, depth: 1),
+  ]
+  expect three_margins_of(hidden[..] + shown)
+    == [block(), block(bottom: 1, depth: 1), block(top: -1, bottom: 1, depth: 1), block()]
+}
+
+// If this step ever failed, a long page would be left to the slow ones.
+test "any disagreement comes down to three margins in one step" (
+  sketches: [Sketch],
+  loose: [Block],
+) {
+  for page in [page_of(sketches), nested(loose)] {
+    var best = Mismatch.find(page) else continue
+    keep_three_margins(edit best)
+    expect total_pixels(best.page()) == 3 and disagree(best.page().blocks)
+  }
 }
 
 // Pruning's time goes into laying out pages, so this counts their blocks.
