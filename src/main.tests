@@ -96,6 +96,111 @@ fn expect_layout(page: Str, expected: Str) {
   })
 }
 
+test "layout mentions a wrong gap below the last block, and the versions still agree"
+    with scenarios {
+  page = """
+    block text=10 margin-bottom=20
+    block margin-top=-15 margin-bottom=12
+    """
+  expected = """
+    block text=10 margin-bottom=20         # both 0..10
+    block margin-top=-15 margin-bottom=12  # both 15..15
+    # Margins 20, -15, 12 merge into 5.
+    # The gap below the last block isn't compared. A bare block there would be at old 22, new 15.
+    # The two versions agree.
+    """
+  expect_layout(page, expected)
+}
+
+test "layout mentions a wrong gap that comes out of a block with a minimum" with scenarios {
+  page = """
+    block margin-bottom=12 min-height=2000
+      block text=10 margin-bottom=20
+      block margin-top=-15
+    """
+  expected = """
+    block margin-bottom=12 min-height=2000  # both 0..2000
+      block text=10 margin-bottom=20        # both 0..10
+      block margin-top=-15                  # both 15..15
+    # Margins 20, -15, 12 merge into 5.
+    # The gap below the last block isn't compared. A bare block there would be at old 2012, new 2005.
+    # The two versions agree.
+    """
+  expect_layout(page, expected)
+}
+
+test "layout mentions a wrong gap that's above the page's top" with scenarios {
+  page = """
+    block margin-top=-20
+    block margin-top=15 margin-bottom=-12
+    """
+  expected = """
+    block margin-top=-20                   # both -20..-20
+    block margin-top=15 margin-bottom=-12  # both -5..-5
+    # Margins -20, 15, -12 merge into -5.
+    # The gap below the last block isn't compared. A bare block there would be at old -12, new -5.
+    # The two versions agree.
+    """
+  expect_layout(page, expected)
+}
+
+test "layout doesn't mention a last gap that both versions get right" with scenarios {
+  page = """
+    block text=10 margin-bottom=20
+    block margin-top=12 margin-bottom=-15
+    """
+  expected = """
+    block text=10 margin-bottom=20         # both 0..10
+    block margin-top=12 margin-bottom=-15  # both 30..30
+    # Margins 20, 12, -15 merge into 5.
+    # The two versions agree.
+    """
+  expect_layout(page, expected)
+}
+
+test "layout doesn't mention a wrong gap that a height hides" with scenarios {
+  page = """
+    block height=40
+      block text=10 margin-bottom=20
+      block margin-top=-15 margin-bottom=12
+    """
+  expected = """
+    block height=40                          # both 0..40
+      block text=10 margin-bottom=20         # both 0..10
+      block margin-top=-15 margin-bottom=12  # both 15..15
+    # Margins 20, -15, 12 merge into 5.
+    # The two versions agree.
+    """
+  expect_layout(page, expected)
+}
+
+test "layout doesn't mention the last gap of a page that already disagrees" with scenarios {
+  page = """
+    block margin-top=20 margin-bottom=-15
+    block margin-top=12 text=10 margin-bottom=20
+    block margin-top=-15 margin-bottom=12
+    """
+  expected = """
+    block margin-top=20 margin-bottom=-15         # both 20..20
+    block margin-top=12 text=10 margin-bottom=20  # old 12..22, new 5..15
+    block margin-top=-15 margin-bottom=12         # old 27..27, new 20..20
+    # Margins 20, -15, 12 merge into 5.
+    # Margins 20, -15, 12 merge into 5.
+    # The two versions disagree.
+    """
+  expect_layout(page, expected)
+}
+
+test "prune has nothing to prune if only the gap below the last block is wrong" with scenarios {
+  page = "block text=10 margin-bottom=20\nblock margin-top=-15 margin-bottom=12\n"
+  with_tool(() => {
+    expect run_command("prune -", input: page) == CommandResult {
+      exit_code: 1,
+      stderr: "margins: the two versions agree, so there's nothing to prune\n",
+    }
+  })
+}
+
 test "a flow root keeps its children's margins in, and is never empty" with scenarios {
   page = """
     block text=10 margin-bottom=20
