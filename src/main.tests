@@ -1,5 +1,9 @@
 // These tests run the real main, and the real Rust code, on a simulated machine.
 import server/scenarios { CommandResult, run_command, start_command, write_file }
+import ./css_model
+import ./old_engine { OldEngine }
+import ./page { Block }
+import ./samples { Sketch, nested, page_of }
 
 const article = """
   block padding-top=4
@@ -197,6 +201,41 @@ test "prune has nothing to prune if only the gap below the last block is wrong" 
     expect run_command("prune -", input: page) == CommandResult {
       exit_code: 1,
       stderr: "margins: the two versions agree, so there's nothing to prune\n",
+    }
+  })
+}
+
+// A longer page nearly always disagrees before it gets to its last gap.
+type FewSketches = List<Sketch> where 1 <= it.size <= 4
+
+// This asks the Rust code afresh, and uses the model in place of the new layout.
+fn expected_ending(blocks: [Block]) -> Text {
+  if OldEngine.lay_out(blocks) != css_model.lay_out(blocks) {
+    return "# The two versions disagree.\n"
+  }
+
+  followed = blocks + [Block {}]
+  (by_old, by_new) = (OldEngine.lay_out(followed), css_model.lay_out(followed))
+  if by_old == by_new { return "# The two versions agree.\n" }
+
+  "# The gap below the last block isn't compared. A bare block there would be at "
+    + "old {by_old[blocks.size].top}, new {by_new[blocks.size].top}.\n"
+    + "# The two versions agree.\n"
+}
+
+test "layout only agrees without a hint if a bare block at the end would agree too" (
+  sketches: FewSketches,
+  loose: [Block; 2],
+  seed: Int,
+) with scenarios {
+  set_time_limit(120s)
+
+  pages = [page_of(sketches), generate.numbered_page(seed, 1, 12, extended: true), nested(loose)]
+  with_tool(() => {
+    for page in pages {
+      expected = report.annotated(Comparison.of(page)) + expected_ending(page.blocks)
+      expect run_command("layout -", input: page_file.text_for(page))
+        == CommandResult { stdout: expected }
     }
   })
 }
