@@ -36,6 +36,9 @@ None.
     empty. `height=0` doesn't stop a block from being empty.
 17. `border-box` never changes which margins merge. Rules 15 and 16 go by the heights as they were
     given, even if borders and padding leave no room for content.
+18. If `layout` says that the versions agree, and prints no line about the gap below the last block,
+    they also agree with a bare `block` added at the end. A page gets that line only if they agree
+    on it, and wouldn't with that block.
 
 ## Other rules
 - An empty block sits where CSS 2.1 puts it: at its parent's top if their top margins merge, and

@@ -61,7 +61,16 @@ even if it has comments or blank lines.
 
 The versions disagree if any block's top or bottom differs. The space below the last block isn't
 compared. To bring that gap into the comparison, add a bare `block`, with no indent, as the page's
-last line.
+last line. If the versions agree on a page but wouldn't with that block, `layout` says where its top
+would be in each:
+
+    block text=10 margin-bottom=20         # both 0..10
+    block margin-top=-15 margin-bottom=12  # both 15..15
+    # Margins 20, -15, 12 merge into 5.
+    # The gap below the last block isn't compared. A bare block there would be at old 22, new 15.
+    # The two versions agree.
+
+`prune` has nothing to prune on such a page, and `compare` doesn't count it.
 
 ### Heights and flow roots
 
@@ -141,6 +150,9 @@ These hold for every run that finishes, and doesn't panic or run out of memory.
   the whole page is refused (src/page_file.stet). A page with no blocks is always refused.
 - `layout` shows the page that it read, and says that the versions agree exactly when every block
   has the same top and the same bottom in both (src/report.stet).
+- `layout` prints its line about the gap below the last block exactly when the versions agree on the
+  page, and would disagree with a bare `block` at its end. The line has that block's top in each
+  version, and comes just above the verdict (src/main.stet and src/report.stet).
 - If `prune` shows an example, it's the result of pruning the page that it read.
 - When `layout` or `prune` shows a page, each block gets a line, in order. The line is marked "both"
   exactly when the block's top and bottom are the same in the two versions, and otherwise gives each

@@ -9,7 +9,7 @@ import io
 import system
 import ./comparison { Comparison, Mismatch }
 import ./generate { BlockCount, Count }
-import ./page { Page }
+import ./page { Block, Page }
 import ./page_file
 import ./prune
 import ./report
@@ -87,14 +87,21 @@ fn run(command: Command) -> Text {
     succeeds and last report.findings returned text and text == result
   }
 
-  // What `layout` shows is the page that it read, and then the verdict on that whole page.
+  // What `layout` shows is the page that it read, and then the verdict on that whole page. If the
+  // versions agree, a note on that page with a bare block at its end comes before the verdict.
   claim if command is :layout(_) { succeeds or read_page failed _ }
   claim if succeeds and command is :layout(_) {
     last read_page returned page
-      and last Comparison.of(page) returned compared
       and last report.annotated(compared) returned text
+      and Comparison.of(page) returned compared
       and last report.verdict(compared) returned verdict
-      and result.bytes == text.bytes + verdict.bytes
+      and if compared.old_positions != compared.new_positions {
+        result.bytes == text.bytes + verdict.bytes
+      } else {
+        last report.last_gap_note(followed) returned note
+          and followed.page.blocks == page.blocks + [Block {}]
+          and result.bytes == text.bytes + note.bytes + verdict.bytes
+      }
   }
 
   // What `prune` shows is a page that was pruned from the one it read, and still disagrees.
@@ -119,7 +126,13 @@ fn run(command: Command) -> Text {
     }
     :layout(file) => {
       comparison = Comparison.of(read_page(file))
-      report.annotated(comparison) + report.verdict(comparison)
+      note = if comparison.is_mismatch() {
+        ""
+      } else {
+        report.last_gap_note(Comparison.of(comparison.page.with_bare_block()))
+      }
+
+      report.annotated(comparison) + note + report.verdict(comparison)
     }
     :prune(file) => {
       mismatch = Mismatch.find(read_page(file)) else fail Refusal {

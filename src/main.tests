@@ -2,7 +2,6 @@
 import server/scenarios { CommandResult, run_command, start_command, write_file }
 import ./css_model
 import ./old_engine { OldEngine }
-import ./page { Block }
 import ./samples { Sketch, nested, page_of }
 
 const article = """

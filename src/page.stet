@@ -106,6 +106,9 @@ pub fn deepest_after(blocks: [Block]) -> Int {
   if blocks.last() is some(last) { last.depth + 1 } else { 0 }
 }
 
+// Adds a bare block below all the others, whose top shows where the page's last gap ends.
+pub fn Page.with_bare_block(self) -> Page { Page { blocks: @blocks + [Block {}] } }
+
 // Removes the blocks at from..to. Any others that were inside them move out to take their place.
 pub fn Page.without(self, from: Size, to: Size) -> Page {
   // `kept_around[depth]` is how many remain of the blocks around one that was at that depth.

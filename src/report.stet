@@ -108,6 +108,30 @@ spec fn is_agreed(comparison: Comparison) -> Bool {
   }
 }
 
+// `followed` is of a page on which the versions agree, with a bare block added at its end.
+pub fn last_gap_note(followed: Comparison) -> Text {
+  proved require not followed.page.blocks.is_empty()
+
+  spec last = followed.page.blocks.size - 1
+  claim if is_agreed(followed) {
+    result == ""
+  } else {
+    result.bytes
+      == "# The gap below the last block isn't compared. A bare block there would be at old ".bytes
+        + signed_decimal(followed.old_positions[last].top)
+        + ", new ".bytes
+        + signed_decimal(followed.new_positions[last].top)
+        + ".\n".bytes
+  }
+
+  if not followed.is_mismatch() { return "" }
+
+  added = followed.page.blocks.size - 1
+  (by_old, by_new) = (followed.old_positions[added], followed.new_positions[added])
+  "# The gap below the last block isn't compared. "
+    + "A bare block there would be at old {by_old.top}, new {by_new.top}.\n"
+}
+
 pub fn verdict(comparison: Comparison) -> Text {
   // With no blocks, the versions would "agree" without anything having been compared.
   proved require not comparison.page.blocks.is_empty()
