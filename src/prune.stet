@@ -8,8 +8,8 @@ import ./page { Block, Flag, Length, Page, Side }
 // compare's usual reports stay the same.
 const longest_short_page = 12
 
-// Every step that's kept removes a block or a word, trades a block that has a barrier for a blank
-// one, shortens a length or moves a margin up the page, so this comes to an end.
+// Every step that the loop keeps removes a block or a word, trades a block that has a barrier for a
+// blank one, shortens a length or moves a margin up the page, so this comes to an end.
 pub fn prune(take mismatch: Mismatch) -> Mismatch {
   var best = mismatch
   if best.page().blocks.size > longest_short_page { keep_three_margins(edit best) }
