@@ -609,6 +609,31 @@ test "a short group that only just disagrees is pruned by small steps alone" wit
   })
 }
 
+test "a page of 12 blocks is pruned by small steps alone, and one of 13 is cut first"
+    with scenarios {
+  twelve = "block text=10 margin-bottom=7\nblock\n  block margin-top=8\n"
+    + "  block margin-top=-1\n".repeat(9)
+  thirteen = "block text=10 margin-bottom=8\nblock\n  block margin-top=9\n"
+    + "  block margin-top=-1\n".repeat(10)
+  by_small_steps = """
+    block margin-top=1 margin-bottom=-1  # both 1..1
+    block margin-top=-1                  # old -1..-1, new 0..0
+    # Margins 1, -1, -1 merge into 0.
+
+    """
+  cut_first = """
+    block margin-top=1     # both 1..1
+    block margin-top=1     # old 1..1, new 0..0
+      block margin-top=-1  # old 1..1, new 0..0
+    # Margins 1, 1, -1 merge into 0.
+
+    """
+  with_tool(() => {
+    expect run_command("prune -", input: twelve) == CommandResult { stdout: by_small_steps }
+    expect run_command("prune -", input: thirteen) == CommandResult { stdout: cut_first }
+  })
+}
+
 test "prune removes the heights and flow-root that a disagreement doesn't need" with scenarios {
   page = """
     block margin-top=20 margin-bottom=-15 height=0

@@ -46,6 +46,21 @@ test "a page is pruned even if it only just disagrees" {
   expect pruned(blocks) == [block(top: 1), block(top: -1, bottom: 1, depth: 1)]
 }
 
+// At first the wrong gap shows at the top of the last inner block. Once that has been removed, only
+// the outer block's bottom shows it.
+test "a block's contents are tried alone even if its bottom only shows the gap after a removal" {
+  blocks = [
+    Block { bottom: Side { padding: 2 } },
+    Block { depth: 1, top: Side { padding: 3 } },
+    block(top: 30, bottom: 15, depth: 2),
+    block(top: -16, depth: 3),
+    block(depth: 2),
+    block(),
+    block(),
+  ]
+  expect pruned(blocks) == [block(top: 1), block(top: -1, bottom: 1, depth: 1)]
+}
+
 // This asks the Rust code afresh, and uses the model in place of the new layout.
 fn disagree(blocks: [Block]) -> Bool { OldEngine.lay_out(blocks) != css_model.lay_out(blocks) }
 
