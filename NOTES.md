@@ -52,7 +52,7 @@ None.
 - Pages that prune to the same example share one entry in the report. The commonest examples come
   first, and ties go to the one that was seen first.
 - Below a page, each group with two or more margins that aren't zero gets a note of its merged gap.
-- Pruning may move a margin to an earlier edge, or put a blank block in place of a block's bottom
+- Pruning may move a margin to an earlier edge, or put a bare block in place of a block's bottom
   border, bottom padding or `flow-root`, so an example needn't be a part of its page.
 - A page of more than 12 blocks is first cut down to three margins of the first group whose wrong gap
   shows. A shorter page isn't, so that the examples in `compare`'s usual reports stay the same.

@@ -9,6 +9,9 @@ pub type Count = Int where it >= 1
 pub const block_limit = 1_000_000
 pub type BlockCount = Int where 1 <= it <= block_limit
 
+// The most blocks on a page, unless the command line says otherwise.
+pub const default_blocks = 12
+
 // The page depends only on the arguments, so it can be made again without those before it.
 pub fn numbered_page(
   seed: Int,

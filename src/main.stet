@@ -8,7 +8,7 @@ import cli
 import io
 import system
 import ./comparison { Comparison, Mismatch }
-import ./generate { BlockCount, Count }
+import ./generate { BlockCount, Count, default_blocks }
 import ./page { Block, Page }
 import ./page_file
 import ./prune
@@ -25,7 +25,6 @@ type Command =
   | prune(file: cli.FileOrDash)  // cut a page on which they disagree down to a test case
 
 const default_seed = 1
-const default_blocks = 12
 
 data Compare {
   pages: Count = 1000,                  // how many pages to try

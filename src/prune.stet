@@ -1,35 +1,35 @@
 // Prunes a mismatch to a small test case. Each step proposes a simpler page and runs both versions
 // on it. Only a page on which they still disagree can be a Mismatch, so no other can be kept.
+//
+// A long page is first cut to three margins, which leaves it no barriers and little to prune. A
+// short page isn't. Either kind then goes through the small steps until none of them changes it.
 import ./comparison { Comparison, Mismatch }
 import ./edges { Edge, Group }
+import ./generate
 import ./page { Block, Flag, Length, Page, Side }
 
-// A page of up to this many blocks is pruned by small steps alone, so that the examples in
-// compare's usual reports stay the same.
-const longest_short_page = 12
+// The cut can lead to a different example, so it's never made on the pages of compare's usual
+// reports.
+const longest_short_page = generate.default_blocks
 
-// Every step that the loop keeps removes a block or a word, trades a block that has a barrier for a
-// blank one, shortens a length or moves a margin up the page, so this comes to an end.
 pub fn prune(take mismatch: Mismatch) -> Mismatch {
   var best = mismatch
   if best.page().blocks.size > longest_short_page { keep_three_margins(edit best) }
-
-  loop {
-    before = copy best.page()
-    remove_blocks(edit best)
-    for at in 0..best.page().blocks.size {
-      remove_words(edit best, at)
-      for length in Length.all { shorten(edit best, at, length) }
-    }
-
-    move_margins_up(edit best)
-    if best.page() == before { return best }
-  }
+  take_small_steps(edit best)
+  best
 }
 
 fn keep_if_mismatch(edit best: Mismatch, candidate: Page) -> Bool {
   best = Mismatch.find(candidate) else return false
   true
+}
+
+// Returns the index of the first edge that the two versions put in different places.
+fn first_misplaced(page_edges: [Edge], comparison: Comparison) -> Size? {
+  page_edges.find_where(edge => {
+    (by_old, by_new) = (comparison.old_positions[edge.owner], comparison.new_positions[edge.owner])
+    if edge.end is :top { by_old.top != by_new.top } else { by_old.bottom != by_new.bottom }
+  })
 }
 
 // A disagreement can need every margin of a long group, and then finding that no block can go takes
@@ -54,66 +54,82 @@ fn keep_three_margins(edit best: Mismatch) {
 
 // A wrong gap first shows at a top edge in its group, or else at the bottom edge just below it.
 fn first_wrong_group(page_edges: [Edge], comparison: Comparison) -> Group? {
-  at = try page_edges.find_where(edge => is_misplaced(edge, comparison))
+  at = try first_misplaced(page_edges, comparison)
   inside = if page_edges[at].end is :top { at } else { at - 1 }
   edges.groups(page_edges).first_where(group => inside < group.to)
 }
 
-// Returns a page that's bare apart from a pixel of the margin at each of the kept edges. The blocks
-// around those stay, since they decide the order of merging, and a blank one below shows the gap.
+// Returns a page that has nothing but a pixel of the margin at each of the kept edges. The blocks
+// around those stay, since they decide the order of merging, and a bare one below shows the gap.
 fn skeleton(page_edges: [Edge], kept: [Edge]) -> Page {
   var blocks = List<Block>()
   for at, edge in page_edges {
     is_around_kept = edge.end is :top and kept.any(inner => at <= inner.twin <= edge.twin)
     if not is_around_kept { continue }
 
-    (top, bottom) = (bare_side(edge, kept), bare_side(page_edges[edge.twin], kept))
+    (top, bottom) = (skeleton_side(edge, kept), skeleton_side(page_edges[edge.twin], kept))
     blocks.push(Block { depth: edge.block.depth, top, bottom })
   }
 
-  blocks.push(Block {})
-  Page { blocks }
+  Page { blocks }.with_bare_block()
 }
 
-fn bare_side(edge: Edge, kept: [Edge]) -> Side {
+fn skeleton_side(edge: Edge, kept: [Edge]) -> Side {
   Side { margin: if kept.has(edge) { edge.margin().sign() } else { 0 } }
 }
 
-// Long runs go first, so that a large page takes few tries.
-fn remove_blocks(edit best: Mismatch) {
-  var run = best.page().blocks.size
-  while run > 1 {
-    unwrap(edit best)
-    run = run.ceil_div(2)
-    var from = 0
-    while from < best.page().blocks.size {
-      if not keep_if_mismatch(edit best, best.page().without(from, from + run)) { from += run }
+// Every step that's kept removes a block or a word, trades a block that has a barrier for a bare
+// one, shortens a length or moves a margin up the page, so this comes to an end.
+fn take_small_steps(edit best: Mismatch) {
+  loop {
+    before = copy best.page()
+
+    // Long runs of blocks go first, since that takes fewer tries. A removal can take away the top
+    // edge that showed the wrong gap, and leave only a bottom edge to show it, so each length of
+    // run begins with the step for that. Taking it less often would change some pages' examples.
+    var run = before.blocks.size
+    while run > 1 {
+      run = run.ceil_div(2)
+      keep_contents_of_misplaced_block(edit best)
+      remove_runs(edit best, run)
     }
+
+    for at in 0..best.page().blocks.size {
+      remove_words(edit best, at)
+      for length in Length.all { shorten(edit best, at, length) }
+    }
+
+    move_margins_up(edit best)
+    if best.page() == before { return }
   }
 }
 
-// A block's bottom edge only shows a wrong gap above it if the block isn't held open, and that can
-// take everything inside it. A blank block below the same gap shows it whatever is above. So if the
-// first misplaced edge is a bottom, this keeps just what's in its block, followed by a blank one.
-fn unwrap(edit best: Mismatch) {
+// If the first misplaced edge is a bottom with a barrier above it, this tries just what's in that
+// block, followed by a bare one. Such an edge only shows a wrong gap while its block isn't held
+// open, which can take everything inside it, but a bare block shows the gap whatever is above.
+//
+// Only short pages need this, since the cut takes the barriers out of a long one.
+fn keep_contents_of_misplaced_block(edit best: Mismatch) {
   page_edges = edges.of(best.page())
-  at = page_edges.find_where(edge => is_misplaced(edge, best.comparison)) else return
+  at = first_misplaced(page_edges, best.comparison) else return
   outer = page_edges[at]
   has_barrier = outer.block.bottom.barrier() > 0 or outer.block.is_flow_root
   if outer.end is :top or not has_barrier { return }
 
-  var blocks = page_edges[outer.twin + 1..at]
+  blocks = page_edges[outer.twin + 1..at]
     .filter(edge => edge.end is :top)
     .map(edge => Block { ..edge.block, depth: edge.block.depth - outer.block.depth - 1 })
-  blocks.push(Block {})
 
   // allow(slow-guard): laying the page out goes through all of its blocks anyway.
-  _ = keep_if_mismatch(edit best, Page { blocks })
+  _ = keep_if_mismatch(edit best, Page { blocks }.with_bare_block())
 }
 
-fn is_misplaced(edge: Edge, comparison: Comparison) -> Bool {
-  (by_old, by_new) = (comparison.old_positions[edge.owner], comparison.new_positions[edge.owner])
-  if edge.end is :top { by_old.top != by_new.top } else { by_old.bottom != by_new.bottom }
+// Goes down the page, and tries it without each run of that many blocks.
+fn remove_runs(edit best: Mismatch, run: Size) {
+  var from = 0
+  while from < best.page().blocks.size {
+    if not keep_if_mismatch(edit best, best.page().without(from, from + run)) { from += run }
+  }
 }
 
 // Tries the block without each word that shortening can't take away.
