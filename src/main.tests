@@ -15,6 +15,41 @@ fn with_tool(scene: fn()) {
   scenarios.run(main, autostart: false, files: [("article", article)], scene)
 }
 
+// These take the expected output without its last line end, which is how a `"""` string gives it.
+fn success(output: Str) -> CommandResult { CommandResult { stdout: "{output}\n" } }
+
+fn expect_layout(page: Str, expected: Str) {
+  with_tool(() => {
+    expect run_command("layout -", input: page) == success(expected)
+  })
+}
+
+fn expect_pruned(page: Str, expected: Str) {
+  with_tool(() => {
+    expect run_command("prune -", input: page) == success(expected)
+  })
+}
+
+fn expect_nothing_to_prune(page: Str) {
+  with_tool(() => {
+    expect run_command("prune -", input: page) == CommandResult {
+      exit_code: 1,
+      stderr: "margins: the two versions agree, so there's nothing to prune\n",
+    }
+  })
+}
+
+fn refusal(message: Str) -> CommandResult {
+  CommandResult { exit_code: 2, stderr: "margins: {message}\n" }
+}
+
+// What most pages prune to.
+const usual_example = """
+  block margin-top=1 margin-bottom=-1  # both 1..1
+  block margin-top=1                   # old 1..1, new 0..0
+  # Margins 1, -1, 1 merge into 0.
+  """
+
 test "layout shows both versions' positions" with scenarios {
   expected = """
     block padding-top=4               # old 0..56, new 0..49
@@ -23,20 +58,19 @@ test "layout shows both versions' positions" with scenarios {
       block margin-top=12 text=10     # old 46..56, new 39..49
     # Margins 20, -15, 12 merge into 5.
     # The two versions disagree.
-
     """
   with_tool(() => {
-    expect run_command("layout article") == CommandResult { stdout: expected }
-    expect run_command("layout -", input: expected) == CommandResult { stdout: expected }
+    expect run_command("layout article") == success(expected)
+    expect run_command("layout -", input: "{expected}\n") == success(expected)
   })
 }
 
 test "layout says when the versions agree" with scenarios {
-  with_tool(() => {
-    expect run_command("layout -", input: "block margin-top=-3 text=5") == CommandResult {
-      stdout: "block margin-top=-3 text=5  # both -3..2\n# The two versions agree.\n",
-    }
-  })
+  expected = """
+    block margin-top=-3 text=5  # both -3..2
+    # The two versions agree.
+    """
+  expect_layout("block margin-top=-3 text=5", expected)
 }
 
 test "the versions disagree even if only an outer block's bottom differs" with scenarios {
@@ -52,11 +86,8 @@ test "the versions disagree even if only an outer block's bottom differs" with s
       block margin-top=-15 margin-bottom=12  # both 15..15
     # Margins 20, -15, 12 merge into 5.
     # The two versions disagree.
-
     """
-  with_tool(() => {
-    expect run_command("layout -", input: page) == CommandResult { stdout: expected }
-  })
+  expect_layout(page, expected)
 }
 
 test "a block isn't marked as both if only its top differs" with scenarios {
@@ -75,36 +106,31 @@ test "a block isn't marked as both if only its top differs" with scenarios {
     # Margins 20, -15, 12 merge into 5.
     # Margins -20, 15, -12 merge into -5.
     # The two versions disagree.
-
     """
-  with_tool(() => {
-    expect run_command("layout -", input: page) == CommandResult { stdout: expected }
-  })
+  expect_layout(page, expected)
 }
 
-test "the gap below the last block is only compared if a bare block follows it" with scenarios {
-  page = "block text=10 margin-bottom=20\nblock margin-top=-15 margin-bottom=12\n"
-  with_tool(() => {
-    expect run_command("layout -", input: page).stdout.ends_with("# The two versions agree.\n")
+// The old engine makes the gap below these blocks 12 pixels, where it should be 5.
+const wrong_last_gap = "block text=10 margin-bottom=20\nblock margin-top=-15 margin-bottom=12\n"
 
-    lines = run_command("layout -", input: "{page}block\n").stdout.lines().map(line => "{line}")
+test "the gap below the last block is only compared if a bare block follows it" with scenarios {
+  with_tool(() => {
+    expect run_command("layout -", input: wrong_last_gap).stdout
+      .ends_with("# The two versions agree.\n")
+
+    lines =
+      run_command("layout -", input: "{wrong_last_gap}block\n").stdout.lines().map(line => "{line}")
     expect lines[2].ends_with("# old 22..22, new 15..15")
     expect lines.last() == "# The two versions disagree."
   })
 }
 
-fn expect_layout(page: Str, expected: Str) {
-  with_tool(() => {
-    expect run_command("layout -", input: page) == CommandResult { stdout: "{expected}\n" }
-  })
+test "prune has nothing to prune if only the gap below the last block is wrong" with scenarios {
+  expect_nothing_to_prune(wrong_last_gap)
 }
 
 test "layout mentions a wrong gap below the last block, and the versions still agree"
     with scenarios {
-  page = """
-    block text=10 margin-bottom=20
-    block margin-top=-15 margin-bottom=12
-    """
   expected = """
     block text=10 margin-bottom=20         # both 0..10
     block margin-top=-15 margin-bottom=12  # both 15..15
@@ -112,7 +138,7 @@ test "layout mentions a wrong gap below the last block, and the versions still a
     # The gap below the last block isn't compared. A bare block there would be at old 22, new 15.
     # The two versions agree.
     """
-  expect_layout(page, expected)
+  expect_layout(wrong_last_gap, expected)
 }
 
 test "layout mentions a wrong gap that comes out of a block with a minimum" with scenarios {
@@ -192,16 +218,6 @@ test "layout doesn't mention the last gap of a page that already disagrees" with
     # The two versions disagree.
     """
   expect_layout(page, expected)
-}
-
-test "prune has nothing to prune if only the gap below the last block is wrong" with scenarios {
-  page = "block text=10 margin-bottom=20\nblock margin-top=-15 margin-bottom=12\n"
-  with_tool(() => {
-    expect run_command("prune -", input: page) == CommandResult {
-      exit_code: 1,
-      stderr: "margins: the two versions agree, so there's nothing to prune\n",
-    }
-  })
 }
 
 // A longer page nearly always disagrees before it gets to its last gap.
@@ -478,10 +494,6 @@ test "a border box is never shorter than its borders and padding" with scenarios
   expect_layout(page, expected)
 }
 
-fn refusal(message: Str) -> CommandResult {
-  CommandResult { exit_code: 2, stderr: "margins: {message}\n" }
-}
-
 test "a page that can't be read is refused" with scenarios {
   with_tool(() => {
     write_file("binary", [0xff])
@@ -493,10 +505,12 @@ test "a page that can't be read is refused" with scenarios {
   })
 }
 
-test "a wrong height or flow-root is refused, with its line" with scenarios {
+test "a wrong height or bare word is refused, with its line" with scenarios {
   (words, reason): (Text, Text) = each(
     ("flow-root=1", "flow-root takes no value"),
     ("flow-root flow-root", "flow-root is given twice"),
+    ("border-box=1", "border-box takes no value"),
+    ("border-box height=20 border-box", "border-box is given twice"),
     ("height=1 height=1", "height is given twice"),
     ("height=-1", "height needs a whole number from 0 to 4294967295"),
     ("min-height", "min-height needs a whole number from 0 to 4294967295"),
@@ -506,18 +520,10 @@ test "a wrong height or flow-root is refused, with its line" with scenarios {
         + "border-bottom, margin-bottom, height, min-height, flow-root, border-box",
     ),
   )
-  page = "block height=4294967295 min-height=0 flow-root\n  block {words}\n"
+  (lead_in, line): (Text, Int) = each(("\n  ", 2), ("\n\n", 3))
+  page = "block height=4294967295 min-height=0 flow-root border-box{lead_in}block {words}\n"
   with_tool(() => {
-    expect run_command("layout -", input: page) == refusal("-: line 2: {reason}")
-  })
-}
-
-test "border-box is refused with a value, or twice, with its line" with scenarios {
-  with_tool(() => {
-    expect run_command("layout -", input: "block height=20 border-box\n  block border-box=1\n")
-      == refusal("-: line 2: border-box takes no value")
-    twice = "block border-box\n\nblock border-box height=20 border-box\n"
-    expect run_command("layout -", input: twice) == refusal("-: line 3: border-box is given twice")
+    expect run_command("layout -", input: page) == refusal("-: line {line}: {reason}")
   })
 }
 
@@ -538,11 +544,10 @@ test "a comment ends with its line, even at a CR alone" with scenarios {
     block margin-top=12                    # old 12..12, new 5..5
     # Margins 20, -15, 12 merge into 5.
     # The two versions disagree.
-
     """
   with_tool(() => {
     write_file("page", "block margin-top=20 margin-bottom=-15 # intro\rblock margin-top=12\r")
-    expect run_command("layout page") == CommandResult { stdout: expected }
+    expect run_command("layout page") == success(expected)
   })
 }
 
@@ -555,17 +560,11 @@ test "LF, CR LF and CR each count as one line end in an error" with scenarios {
 }
 
 test "prune prints a test case that layout can read back" with scenarios {
-  expected = """
-    block margin-top=1 margin-bottom=-1  # both 1..1
-    block margin-top=1                   # old 1..1, new 0..0
-    # Margins 1, -1, 1 merge into 0.
-
-    """
   with_tool(() => {
-    expect run_command("prune article") == CommandResult { stdout: expected }
-    expect run_command("layout -", input: expected)
-      == CommandResult { stdout: "{expected}# The two versions disagree.\n" }
+    expect run_command("prune article") == success(usual_example)
   })
+
+  expect_layout("{usual_example}\n", "{usual_example}\n# The two versions disagree.")
 }
 
 test "a generated page that only just disagrees prunes to a tiny one too" with scenarios {
@@ -588,11 +587,8 @@ test "a page that only just disagrees above a bottom border prunes to a tiny one
     block margin-top=1                     # old 1..1, new 0..0
       block margin-top=-1 margin-bottom=1  # old 1..1, new 0..0
     # Margins 1, -1, 1 merge into 0.
-
     """
-  with_tool(() => {
-    expect run_command("prune -", input: page) == CommandResult { stdout: expected }
-  })
+  expect_pruned(page, expected)
 }
 
 test "a short group that only just disagrees is pruned by small steps alone" with scenarios {
@@ -602,11 +598,8 @@ test "a short group that only just disagrees is pruned by small steps alone" wit
     block margin-top=1 margin-bottom=-1  # both 1..1
     block margin-top=-1                  # old -1..-1, new 0..0
     # Margins 1, -1, -1 merge into 0.
-
     """
-  with_tool(() => {
-    expect run_command("prune -", input: page) == CommandResult { stdout: expected }
-  })
+  expect_pruned(page, expected)
 }
 
 test "a page of 12 blocks is pruned by small steps alone, and one of 13 is cut first"
@@ -619,19 +612,15 @@ test "a page of 12 blocks is pruned by small steps alone, and one of 13 is cut f
     block margin-top=1 margin-bottom=-1  # both 1..1
     block margin-top=-1                  # old -1..-1, new 0..0
     # Margins 1, -1, -1 merge into 0.
-
     """
   cut_first = """
     block margin-top=1     # both 1..1
     block margin-top=1     # old 1..1, new 0..0
       block margin-top=-1  # old 1..1, new 0..0
     # Margins 1, 1, -1 merge into 0.
-
     """
-  with_tool(() => {
-    expect run_command("prune -", input: twelve) == CommandResult { stdout: by_small_steps }
-    expect run_command("prune -", input: thirteen) == CommandResult { stdout: cut_first }
-  })
+  expect_pruned(twelve, by_small_steps)
+  expect_pruned(thirteen, cut_first)
 }
 
 test "prune removes the heights and flow-root that a disagreement doesn't need" with scenarios {
@@ -639,15 +628,7 @@ test "prune removes the heights and flow-root that a disagreement doesn't need" 
     block margin-top=20 margin-bottom=-15 height=0
     block margin-top=12 text=10 height=7 min-height=30 flow-root
     """
-  expected = """
-    block margin-top=1 margin-bottom=-1  # both 1..1
-    block margin-top=1                   # old 1..1, new 0..0
-    # Margins 1, -1, 1 merge into 0.
-
-    """
-  with_tool(() => {
-    expect run_command("prune -", input: page) == CommandResult { stdout: expected }
-  })
+  expect_pruned(page, usual_example)
 }
 
 test "prune removes a border-box that a disagreement doesn't need" with scenarios {
@@ -655,24 +636,11 @@ test "prune removes a border-box that a disagreement doesn't need" with scenario
     block border-box margin-top=20 margin-bottom=-15
     block border-box margin-top=12 padding-top=4 text=10 height=30
     """
-  expected = """
-    block margin-top=1 margin-bottom=-1  # both 1..1
-    block margin-top=1                   # old 1..1, new 0..0
-    # Margins 1, -1, 1 merge into 0.
-
-    """
-  with_tool(() => {
-    expect run_command("prune -", input: page) == CommandResult { stdout: expected }
-  })
+  expect_pruned(page, usual_example)
 }
 
 test "prune prints no test case if the versions agree" with scenarios {
-  with_tool(() => {
-    expect run_command("prune -", input: "block margin-top=5") == CommandResult {
-      exit_code: 1,
-      stderr: "margins: the two versions agree, so there's nothing to prune\n",
-    }
-  })
+  expect_nothing_to_prune("block margin-top=5")
 }
 
 test "compare prints a summary and its examples" with scenarios {
@@ -680,21 +648,18 @@ test "compare prints a summary and its examples" with scenarios {
     # Compared 6 pages. The two versions disagree on 3, pruned to 2 examples.
 
     # Example 1, from 2 pages, first seen on page 4.
-    block margin-top=1 margin-bottom=-1  # both 1..1
-    block margin-top=1                   # old 1..1, new 0..0
-    # Margins 1, -1, 1 merge into 0.
+    {usual_example}
 
     # Example 2, from 1 page, first seen on page 5.
     block margin-top=-1 margin-bottom=1  # both -1..-1
     block margin-top=-1                  # old -1..-1, new 0..0
     # Margins -1, 1, -1 merge into 0.
-
     """
   with_tool(() => {
-    expect run_command("compare --pages 6") == CommandResult { stdout: expected }
-    expect run_command("compare --pages 6 --seed 2").stdout != expected
+    expect run_command("compare --pages 6") == success(expected)
+    expect run_command("compare --pages 6 --seed 2").stdout != "{expected}\n"
     expect run_command("compare --blocks 1")
-      == CommandResult { stdout: "# Compared 1,000 pages, and the two versions always agree.\n" }
+      == success("# Compared 1,000 pages, and the two versions always agree.")
   })
 }
 
