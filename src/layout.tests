@@ -1,7 +1,7 @@
 import ./css_model
 import ./old_engine { OldEngine }
 import ./page { Block, Side }
-import ./samples { Sketch, block, nested, page_of, spans }
+import ./samples { Sketch, block, block_from_bits, nested, page_of, spans }
 
 fn new_spans(blocks: List<Block>) -> List<(Int, Int)> { spans(lay_out(Page { blocks })) }
 
@@ -189,12 +189,7 @@ test "it agrees with the CSS model on each shape of four blocks, with each choic
   for choice in 0..4096 {
     blocks = List.filled_by(4, at => {
       bits = u32(choice >> (3 * at))
-      Block {
-        depth: depths[at],
-        top: Side { margin: sign * margins[2 * at], border: bits & 1 },
-        text: bits & 2,
-        bottom: Side { margin: sign * margins[2 * at + 1], padding: bits & 4 },
-      }
+      block_from_bits(bits, sign * margins[2 * at], sign * margins[2 * at + 1], depths[at])
     })
 
     expect lay_out(Page { blocks }) == css_model.lay_out(blocks)
@@ -206,9 +201,7 @@ fn mixed_block(mixture: Int) -> Block {
   heights: [u32?] = [none, 0, 6]
   bits = u32(mixture / 3)
   Block {
-    top: Side { border: bits & 1 },
-    text: bits & 2,
-    bottom: Side { padding: bits & 4 },
+    ..block_from_bits(bits),
     height: heights[mixture % 3],
     min_height: bits & 8,
     is_flow_root: (bits & 16) != 0,

@@ -3,7 +3,7 @@ import ./css_model { Margin }
 import ./generate
 import ./layout
 import ./page { Page, Side }
-import ./samples { Sketch, block, nested, page_of, spans }
+import ./samples { Sketch, block, block_from_bits, nested, page_of, spans }
 
 fn old_spans(blocks: [Block]) -> List<(Int, Int)> { spans(OldEngine.lay_out(blocks)) }
 
@@ -87,15 +87,7 @@ test "any two margins of three blocks merge correctly, with each shape and choic
   (first, second): (i32, i32) = each((7, -3), (3, -7), (-7, 3), (-3, 7))
   margins: [Margin] = [:top(0), :bottom(0), :top(1), :bottom(1), :top(2), :bottom(2)]
   for choice in 0..512 {
-    bare = List.filled_by(3, at => {
-      bits = u32(choice >> (3 * at))
-      Block {
-        depth: depths[at],
-        top: Side { border: bits & 1 },
-        text: bits & 2,
-        bottom: Side { padding: bits & 4 },
-      }
-    })
+    bare = List.filled_by(3, at => block_from_bits(u32(choice >> (3 * at)), depth: depths[at]))
 
     // A call to Rust is slow, so the cases share a page, with text between them.
     var blocks = List<Block>()

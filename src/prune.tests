@@ -1,8 +1,7 @@
-import ./css_model
 import ./generate
 import ./old_engine { OldEngine }
 import ./page { Block, Side }
-import ./samples { Sketch, block, nested, page_of }
+import ./samples { Sketch, block, disagree, nested, page_of }
 
 expect shorter(0) == []
 expect shorter(1) == [0]
@@ -60,9 +59,6 @@ test "a block's contents are tried alone even if its bottom only shows the gap a
   ]
   expect pruned(blocks) == [block(top: 1), block(top: -1, bottom: 1, depth: 1)]
 }
-
-// This asks the Rust code afresh, and uses the model in place of the new layout.
-fn disagree(blocks: [Block]) -> Bool { OldEngine.lay_out(blocks) != css_model.lay_out(blocks) }
 
 fn expect_well_pruned(page: Page) {
   found = Mismatch.find(page)

@@ -1,9 +1,24 @@
-// Short ways to write pages and positions in tests.
+// What the tests share: short ways to write pages and positions, and to judge a page.
+import ./css_model
+import ./old_engine { OldEngine }
 import ./page { Block, Page, Position, Side, deepest_after }
 
 pub fn block(top: i32 = 0, bottom: i32 = 0, text: u32 = 0, depth: Size = 0) -> Block {
   Block { depth, top: Side { margin: top }, text, bottom: Side { margin: bottom } }
 }
+
+// The lowest three bits say whether the block has a top border, text and bottom padding.
+pub fn block_from_bits(bits: u32, top: i32 = 0, bottom: i32 = 0, depth: Size = 0) -> Block {
+  Block {
+    depth,
+    top: Side { margin: top, border: bits & 1 },
+    text: bits & 2,
+    bottom: Side { margin: bottom, padding: bits & 4 },
+  }
+}
+
+// This asks the Rust code afresh, and uses the model in place of the new layout.
+pub fn disagree(blocks: [Block]) -> Bool { OldEngine.lay_out(blocks) != css_model.lay_out(blocks) }
 
 pub fn spans(positions: [Position]) -> List<(Int, Int)> {
   positions.map(position => (position.top, position.bottom))

@@ -1,16 +1,11 @@
-import ./css_model
-import ./old_engine { OldEngine }
-
-fn disagree(page: Page) -> Bool {
-  OldEngine.lay_out(page.blocks) != css_model.lay_out(page.blocks)
-}
+import ./samples { disagree }
 
 test "each page that disagrees is counted once, under the example that it prunes to" {
   (seed, extended) = (each(1, 2, -3), each(false, true))
   var pruned = List<(Int, Page)>()
   for number in 1..=100 {
     page = generate.numbered_page(seed, number, 10, extended)
-    if not disagree(page) { continue }
+    if not disagree(page.blocks) { continue }
 
     mismatch = Mismatch.find(page) else panic("a mismatch was missed")
     pruned.push((number, prune.prune(mismatch).page()))
@@ -23,7 +18,7 @@ test "each page that disagrees is counted once, under the example that it prunes
   for example in examples {
     sources = pruned.filter(((_, page)) => page == example.mismatch.page())
     expect example.page_count == sources.size and example.first_page == sources[0].0
-    expect disagree(example.mismatch.page())
+    expect disagree(example.mismatch.page().blocks)
   }
 }
 

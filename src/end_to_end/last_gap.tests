@@ -8,7 +8,7 @@ import ../old_engine { OldEngine }
 import ../page { Block }
 import ../page_file
 import ../report
-import ../samples { Sketch, nested, page_of }
+import ../samples { Sketch, disagree, nested, page_of }
 
 // The old engine makes the gap below these blocks 12 pixels, where it should be 5.
 const wrong_last_gap = "block text=10 margin-bottom=20\nblock margin-top=-15 margin-bottom=12\n"
@@ -125,9 +125,7 @@ type FewSketches = List<Sketch> where 1 <= it.size <= 4
 
 // This asks the Rust code afresh, and uses the model in place of the new layout.
 fn expected_ending(blocks: [Block]) -> Text {
-  if OldEngine.lay_out(blocks) != css_model.lay_out(blocks) {
-    return "# The two versions disagree.\n"
-  }
+  if disagree(blocks) { return "# The two versions disagree.\n" }
 
   followed = blocks + [Block {}]
   (by_old, by_new) = (OldEngine.lay_out(followed), css_model.lay_out(followed))
