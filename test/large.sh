@@ -28,46 +28,54 @@ test "$(grep -c "new 5001\.\.5001$" out)" = 5000
 test "$(wc -l < generated)" -gt 100000
 "$PROGRAM" compare --pages 1 --blocks 1000000 | grep -qF 'disagree on 1, pruned to 1 example.'
 
-# The versions disagree by one pixel, and would agree without any one of 100,000 lines of text.
-awk 'BEGIN {
-  print "block padding-bottom=1"
-  for (i = 0; i < 100000; i++) print "  block text=1"
-  print "  block margin-bottom=1"
-  print "    block margin-bottom=-1100001"
-  print "      block text=1 margin-bottom=1000000"
-}' > narrow
-sed 's/padding-bottom/border-bottom/' narrow > bordered
-
-# So do these, where the lines have heights, and are in a flow root that a minimum almost holds open.
-sed 's/padding-bottom=1/min-height=50000 flow-root/; s/text=1$/height=1/; s/-1100001/-1050001/' \
-  narrow > heights
-sed 's/ height=1/ min-height=1/' heights > minimums
-
-# And this, where all of those are border boxes, and their heights take in their padding.
-sed 's/min-height=50000/padding-top=7 min-height=50007 border-box/
-  s/ height=1/ padding-top=1 height=1 border-box/' heights > boxes
-
 "$PROGRAM" generate 1 --blocks 1000000 --extended > extended
 test "$(grep -c flow-root extended)" -gt 10000
-sed 's/$/ border-box/' extended > extended-boxes
+awk '{ print $0 " border-box" }' extended > extended-boxes
 
-for page in long deep generated narrow bordered heights minimums boxes extended extended-boxes; do
+# narrow_page OUTER LINE LEAST
+# Prints a block that has the words OUTER, which give it at least LEAST pixels of content. In it are
+# 100,000 blocks that have the words LINE, each a pixel tall, and then three margins that just bring
+# its content down to LEAST. The versions disagree by one pixel, and would agree without any line.
+narrow_page() {
+  awk -v outer="$1" -v line="$2" -v least="$3" 'BEGIN {
+    print "block " outer
+    for (i = 0; i < 100000; i++) print "  block " line
+    print "  block margin-bottom=1"
+    print "    block margin-bottom=" (least - 1100001)
+    print "      block text=1 margin-bottom=1000000"
+  }'
+}
+
+narrow_page 'padding-bottom=1' 'text=1' 0 > padded
+narrow_page 'border-bottom=1' 'text=1' 0 > bordered
+narrow_page 'min-height=50000 flow-root' 'height=1' 50000 > heights
+narrow_page 'min-height=50000 flow-root' 'min-height=1' 50000 > minimums
+narrow_page 'padding-top=7 min-height=50007 border-box flow-root' \
+  'padding-top=1 height=1 border-box' 50000 > boxes
+
+for page in long deep generated extended extended-boxes padded bordered heights minimums boxes; do
   "$PROGRAM" prune "$page" > small
   expect_tiny_mismatch small
 done
 
-# One group has 100,001 margins of -1, and the versions would agree without any one of them.
-awk -v n=100000 'BEGIN {
-  print "block text=10 margin-bottom=" n - 1
-  print "block"
-  print "  block margin-top=" n
-  for (i = 0; i <= n; i++) print "  block margin-top=-1"
-}' > group
-sed -E 's/(top|bottom)=/&-/; s/--//' group > swapped
-sed 's/top=-1/bottom=-1/' group > bottoms
-awk '/=-1/ { print "  block"; $0 = "  " $0 } { print }' group > wrapped
+# long_group SIGN SPACER
+# Prints a page with one group of margins. Two are long, and have that SIGN. Then come 100,001 copies
+# of SPACER, whose margin is a pixel the other way. The versions would agree without any one copy.
+long_group() {
+  awk -v sign="$1" -v spacer="$2" -v n=100000 'BEGIN {
+    print "block text=10 margin-bottom=" sign * (n - 1)
+    print "block"
+    print "  block margin-top=" sign * n
+    for (i = 0; i <= n; i++) print spacer
+  }'
+}
 
-for page in group swapped bottoms wrapped; do
+long_group 1 '  block margin-top=-1' > tops
+long_group -1 '  block margin-top=1' > swapped
+long_group 1 '  block margin-bottom=-1' > bottoms
+long_group 1 '  block\n    block margin-top=-1' > wrapped
+
+for page in tops swapped bottoms wrapped; do
   timeout 10 "$PROGRAM" prune "$page" > small
   expect_tiny_mismatch small
 done
@@ -77,10 +85,6 @@ done
 grep -qF '# Compared 50,000 pages. The two versions disagree on 19,258, ' findings
 test "$(tr -d , < findings | awk '/^# Example/ { pages += $5 } END { print pages }')" = 19258
 
-# Plain pages and their report are byte for byte what they were before there was --extended.
-test "$(cksum < generated)" = '3273047224 12396804'
-test "$(cksum < findings)" = '3551545621 3050'
-
 # Every example, from extended pages too, is tiny and still disagrees when it's saved and read back.
 "$PROGRAM" compare --pages 50000 --extended > extended-findings
 for report in findings extended-findings; do
@@ -89,6 +93,11 @@ for report in findings extended-findings; do
   for example in "$report".example*; do expect_tiny_mismatch "$example"; done
 done
 
-# Extended pages and their report are byte for byte what they were before there was border-box.
+# A seed, a number and the options always give the same page, byte for byte, so that a page which a
+# report names can be made again.
+test "$(cksum < generated)" = '3273047224 12396804'
 test "$(cksum < extended)" = '3210199701 13667031'
+
+# compare's usual reports are fixed too: their examples, and each one's count and first page.
+test "$(cksum < findings)" = '3551545621 3050'
 test "$(cksum < extended-findings)" = '2182571859 3045'
