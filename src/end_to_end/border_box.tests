@@ -92,6 +92,24 @@ test "a border box's minimum can hold it open in just one version" with scenario
   expect_layout(page, expected)
 }
 
+test "a border box's bottom margin merges with those that follow it" with scenarios {
+  page = """
+    block border-box margin-top=8 padding-top=12 padding-bottom=12 border-bottom=1 margin-bottom=24 height=64
+      block text=32
+    block margin-top=-10 margin-bottom=16
+    block text=20
+    """
+  expected = """
+    block margin-top=8 padding-top=12 padding-bottom=12 border-bottom=1 margin-bottom=24 height=64 border-box  # both 8..72
+      block text=32                        # both 20..52
+    block margin-top=-10 margin-bottom=16  # both 86..86
+    block text=20                          # old 88..108, new 86..106
+    # Margins 24, -10, 16 merge into 14.
+    # The two versions disagree.
+    """
+  expect_layout(page, expected)
+}
+
 test "a border box is never shorter than its borders and padding" with scenarios {
   page = """
     block border-box height=5 padding-top=8 border-bottom=2 text=30

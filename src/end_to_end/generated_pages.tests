@@ -26,6 +26,40 @@ test "compare prints a summary and its examples" with scenarios {
   })
 }
 
+test "compare's report on extended pages, some of them long, is fixed" with scenarios {
+  expected = """
+    # Compared 12 pages. The two versions disagree on 9, pruned to 5 examples.
+
+    # Example 1, from 4 pages, first seen on page 5.
+    block margin-top=-1 margin-bottom=1  # both -1..-1
+    block margin-top=1                   # old 1..1, new 0..0
+    # Margins -1, 1, 1 merge into 0.
+
+    # Example 2, from 2 pages, first seen on page 1.
+    block margin-top=1 margin-bottom=-1  # both 1..1
+    block margin-top=1                   # old 1..1, new 0..0
+    # Margins 1, -1, 1 merge into 0.
+
+    # Example 3, from 1 page, first seen on page 2.
+    block margin-top=1                     # old 1..1, new 0..0
+      block margin-top=-1 margin-bottom=1  # old 1..1, new 0..0
+    # Margins 1, -1, 1 merge into 0.
+
+    # Example 4, from 1 page, first seen on page 11.
+    block margin-top=-1                   # old 1..1, new 0..0
+      block margin-top=1 margin-bottom=1  # old 1..1, new 0..0
+    # Margins -1, 1, 1 merge into 0.
+
+    # Example 5, from 1 page, first seen on page 12.
+    block margin-top=-1 margin-bottom=1  # both -1..-1
+    block margin-top=-1                  # old -1..-1, new 0..0
+    # Margins -1, 1, -1 merge into 0.
+    """
+  with_tool(() => {
+    expect run_command("compare --pages 12 --seed 7 --blocks 20 --extended") == success(expected)
+  })
+}
+
 test "every example that compare prints still disagrees when it's read back" with scenarios {
   options = each("", "--extended")
   with_tool(() => {
@@ -56,6 +90,20 @@ test "compare goes by --extended" with scenarios {
     expected = report.findings(100, survey.run(1, 100, 12, extended: true))
     expect run_command("compare --pages 100 --extended") == CommandResult { stdout: expected }
     expect run_command("compare --pages 100").stdout != expected
+  })
+}
+
+test "an extended page from a negative seed is fixed" with scenarios {
+  expected = """
+    block margin-top=-6 text=25 border-bottom=3 margin-bottom=-11
+    block margin-top=25 margin-bottom=9
+      block padding-top=14 text=33 margin-bottom=-16
+        block border-bottom=3 margin-bottom=15 height=29 min-height=50 flow-root
+          block margin-bottom=4
+            block margin-top=-3 text=20 margin-bottom=6
+    """
+  with_tool(() => {
+    expect run_command("generate 4 --seed=-7 --blocks 6 --extended") == success(expected)
   })
 }
 

@@ -35,6 +35,15 @@ test "a wrong height or bare word is refused, with its line" with scenarios {
   })
 }
 
+test "a repeated word with a wrong value is refused for just one of its faults" with scenarios {
+  with_tool(() => {
+    expect run_command("layout -", input: "block\n  block text=0 text=x\n")
+      == refusal("-: line 2: text is given twice")
+    expect run_command("prune -", input: "block flow-root flow-root=1\n")
+      == refusal("-: line 1: flow-root takes no value")
+  })
+}
+
 test "a page with no blocks is refused" with scenarios {
   command = each("layout", "prune")
   text =
