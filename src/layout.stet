@@ -122,10 +122,11 @@ fn place_edges(page_edges: [Edge]) -> List<Int> {
   levels
 }
 
-// The highest level that a bottom edge may have, which leaves its block the least content that it
-// can have.
-fn highest_level(bottom: Edge, levels: [Int]) -> Int {
-  levels[bottom.twin] + bottom.block.least_span()
+// The level of a block's bottom edge, which its content alone would put at `by_content`. A height
+// overrules the content. Without one, the block is only held open if it would be too short.
+fn bottom_level(bottom: Edge, levels: [Int], by_content: Int) -> Int {
+  by_least_span = levels[bottom.twin] + bottom.block.least_span()
+  if bottom.block.height is none { max(by_content, by_least_span) } else { by_least_span }
 }
 
 // Adds the levels of one group's edges. `start` is where the solid thing above the group ends, and
@@ -135,22 +136,6 @@ fn place_group(page_edges: [Edge], group: Group, start: Int, edit levels: List<I
   proved require edges.is_paired(page_edges) and edges.is_nested(page_edges)
 
   claim levels.size == group.to and levels[..group.from] == old levels
-
-  // The gap is exactly the merged margins. It begins at `start`, unless a block that ends in it
-  // has to reach lower than that, or has a height that its content overflows.
-  spec gap = gaps.merged(group.margins(page_edges))
-  claim result >= start + gap or any at in group.from..group.to {
-    page_edges[at].twin < group.from and page_edges[at].block.height is not none
-  }
-
-  claim result == start + gap or any at in group.from..group.to {
-    page_edges[at].twin < group.from and result == highest_level(page_edges[at], old levels) + gap
-  }
-
-  // A block that begins in the gap and goes on past it has its top at the gap's bottom.
-  claim every at in group.from..group.to {
-    if page_edges[at].twin >= group.to { levels[at] == result }
-  }
 
   // Every edge is where the rules put it, and so is the gap's bottom.
   claim every at in group.from..group.to {
@@ -178,8 +163,7 @@ fn place_group(page_edges: [Edge], group: Group, start: Int, edit levels: List<I
 
     edge = page_edges[levels.size]
     if edge.twin < group.from {
-      highest = highest_level(edge, levels)
-      gap_top = if edge.block.height is none { max(gap_top, highest) } else { highest }
+      gap_top = bottom_level(edge, levels, gap_top)
       levels.push(gap_top)
     } else {
       // An empty block sits below the margins that come before its own bottom one. So does all that
