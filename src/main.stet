@@ -9,7 +9,8 @@ import io
 import system
 import ./comparison { Comparison, Mismatch }
 import ./generate { BlockCount, Count, default_blocks }
-import ./page { Block, Page }
+import ./last_gap
+import ./page { Page }
 import ./page_file
 import ./prune
 import ./report
@@ -73,40 +74,54 @@ fn read_page(file: cli.FileOrDash) -> Page {
   page
 }
 
-fn run(command: Command) -> Text {
-  // A report is of all that was found, on just the pages that were asked for.
+fn run_compare(options: Compare) -> Text {
+  // The report is of all that was found, on just the pages that were asked for.
+  claim last report.findings returned text and text == result
   claim before report.findings(pages, examples) {
-    command is :compare(asked)
-      and pages == asked.pages
-      and last survey.run(asked.seed, asked.pages, asked.blocks, asked.extended) returned found
+    pages == options.pages
+      and last survey.run(options.seed, pages, options.blocks, options.extended) returned found
       and found == examples
   }
 
-  claim if command is :compare(_) {
-    succeeds and last report.findings returned text and text == result
-  }
+  examples = survey.run(options.seed, options.pages, options.blocks, options.extended)
+  report.findings(options.pages, examples)
+}
 
-  // What `layout` shows is the page that it read, and then the verdict on that whole page. If the
-  // versions agree, a note on that page with a bare block at its end comes before the verdict.
-  claim if command is :layout(_) { succeeds or read_page failed _ }
-  claim if succeeds and command is :layout(_) {
-    last read_page returned page
-      and last report.annotated(compared) returned text
-      and Comparison.of(page) returned compared
-      and last report.verdict(compared) returned verdict
-      and if compared.old_positions != compared.new_positions {
-        result.bytes == text.bytes + verdict.bytes
-      } else {
-        last report.last_gap_note(followed) returned note
-          and followed.page.blocks == page.blocks + [Block {}]
-          and result.bytes == text.bytes + note.bytes + verdict.bytes
-      }
-  }
+fn run_generate(number: Count, options: Generate) -> Text {
+  // What's shown is the page that has this number and these options.
+  claim last generate.numbered_page(
+    options.seed, number, options.blocks, options.extended,
+  ) returned asked and last page_file.text_for(asked) returned result
 
-  // What `prune` shows is a page that was pruned from the one it read, and still disagrees.
-  claim if succeeds and command is :prune(_) {
-    last read_page returned page
-      and last prune.prune(found) returned pruned
+  page = generate.numbered_page(options.seed, number, options.blocks, options.extended)
+  page_file.text_for(page)
+}
+
+fn run_layout(page: Page) -> Text {
+  proved require not page.blocks.is_empty()
+
+  // What's shown is this page, then the note on its last gap if that's wrong, and then the verdict
+  // on the whole page.
+  claim last report.annotated(compared) returned text
+    and Comparison.of(page) returned compared
+    and last last_gap.find_wrong(compared) returned found
+    and last report.verdict(compared) returned verdict
+    and if found is some(gap) {
+      last report.last_gap_note(gap) returned note
+        and result.bytes == text.bytes + note.bytes + verdict.bytes
+    } else {
+      result.bytes == text.bytes + verdict.bytes
+    }
+
+  comparison = Comparison.of(page)
+  note = last_gap.find_wrong(comparison).map(gap => report.last_gap_note(gap)) else ""
+  report.annotated(comparison) + note + report.verdict(comparison)
+}
+
+fn run_prune(page: Page) -> Text {
+  // What's shown was pruned from this page, and still disagrees.
+  claim if succeeds {
+    last prune.prune(found) returned pruned
       and found.comparison.page == page
       and last report.annotated(shown) returned text
       and shown == pruned.comparison
@@ -114,33 +129,33 @@ fn run(command: Command) -> Text {
       and text == result
   }
 
+  mismatch = Mismatch.find(page) else fail Refusal {
+    exit_code: 1,
+    message: "the two versions agree, so there's nothing to prune",
+  }
+
+  report.annotated(prune.prune(mismatch).comparison)
+}
+
+fn run(command: Command) -> Text {
+  // The output is from the command that was asked for, given its options or the page that was read.
+  claim if succeeds {
+    match command {
+      :compare(options) => last run_compare(options) returned result
+      :generate(number, options) => last run_generate(number, options) returned result
+      :layout(_) => last read_page returned page and last run_layout(page) returned result
+      :prune(_) => last read_page returned page and last run_prune(page) returned result
+    }
+  }
+
+  claim if command is :compare(_) { succeeds }
+  claim if command is :layout(_) { succeeds or read_page failed _ }
+
   match command {
-    :compare(options) => {
-      examples = survey.run(options.seed, options.pages, options.blocks, options.extended)
-      report.findings(options.pages, examples)
-    }
-    :generate(number, options) => {
-      page = generate.numbered_page(options.seed, number, options.blocks, options.extended)
-      page_file.text_for(page)
-    }
-    :layout(file) => {
-      comparison = Comparison.of(read_page(file))
-      note = if comparison.is_mismatch() {
-        ""
-      } else {
-        report.last_gap_note(Comparison.of(comparison.page.with_bare_block()))
-      }
-
-      report.annotated(comparison) + note + report.verdict(comparison)
-    }
-    :prune(file) => {
-      mismatch = Mismatch.find(read_page(file)) else fail Refusal {
-        exit_code: 1,
-        message: "the two versions agree, so there's nothing to prune",
-      }
-
-      report.annotated(prune.prune(mismatch).comparison)
-    }
+    :compare(options) => run_compare(options)
+    :generate(number, options) => run_generate(number, options)
+    :layout(file) => run_layout(read_page(file))
+    :prune(file) => run_prune(read_page(file))
   }
 }
 
@@ -178,6 +193,9 @@ fn main() -> u8 {
 
 // Of a number that's too long for an Int, cli would only say that it's "out of range".
 fn with_limit(take error: cli.Error) -> cli.Error {
+  // Only the wording changes, so this can't become a request for help, which would exit with 0.
+  claim result.reason == (old error).reason
+
   if error.reason is not :invalid or error.name != "--blocks" { return error }
   cli.invalid("margins", "--blocks must be from 1 to {generate.block_limit}")
 }

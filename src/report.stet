@@ -2,6 +2,7 @@
 import ./comparison { Comparison }
 import ./edges
 import ./gaps
+import ./last_gap { WrongGap }
 import ./page { Page, Position }
 import ./page_file
 import ./placement
@@ -100,36 +101,24 @@ fn gap_note(margins: [i32]) -> Text {
   "# Margins {listed.map(margin => "{margin}").join(", ")} merge into {gap}.\n"
 }
 
+pub fn last_gap_note(gap: WrongGap) -> Text {
+  claim result.bytes
+    == "# The gap below the last block isn't compared. A bare block there would be at old ".bytes
+      + signed_decimal(gap.old_top)
+      + ", new ".bytes
+      + signed_decimal(gap.new_top)
+      + ".\n".bytes
+
+  "# The gap below the last block isn't compared. "
+    + "A bare block there would be at old {gap.old_top}, new {gap.new_top}.\n"
+}
+
 // Every block of the page has the same top in both versions, and the same bottom.
 spec fn is_agreed(comparison: Comparison) -> Bool {
   every at in 0..comparison.page.blocks.size {
     (by_old, by_new) = (comparison.old_positions[at], comparison.new_positions[at])
     by_old.top == by_new.top and by_old.bottom == by_new.bottom
   }
-}
-
-// `followed` is of a page on which the versions agree, with a bare block added at its end.
-pub fn last_gap_note(followed: Comparison) -> Text {
-  proved require not followed.page.blocks.is_empty()
-
-  spec last = followed.page.blocks.size - 1
-  claim if is_agreed(followed) {
-    result == ""
-  } else {
-    result.bytes
-      == "# The gap below the last block isn't compared. A bare block there would be at old ".bytes
-        + signed_decimal(followed.old_positions[last].top)
-        + ", new ".bytes
-        + signed_decimal(followed.new_positions[last].top)
-        + ".\n".bytes
-  }
-
-  if not followed.is_mismatch() { return "" }
-
-  added = followed.page.blocks.size - 1
-  (by_old, by_new) = (followed.old_positions[added], followed.new_positions[added])
-  "# The gap below the last block isn't compared. "
-    + "A bare block there would be at old {by_old.top}, new {by_new.top}.\n"
 }
 
 pub fn verdict(comparison: Comparison) -> Text {
