@@ -119,12 +119,12 @@ These hold for every run that finishes, and doesn't panic or run out of memory.
   either if it's absent. Reordering or repeating margins doesn't change it (src/gaps.stet).
 - Each block's two edges are listed in the order that they're met going down the page. No group of
   margins reaches through padding, a border or text. Nothing else splits one, except for heights and
-  flow roots, just as described above (src/edges.stet).
+  flow roots, just as described above (src/edges.stet and src/grouping.stet).
 - No margin inside a `flow-root` block merges with that block's own, or with any outside it. A
   block's own two margins never merge if it has `flow-root`, or either height above zero
-  (src/edges.stet).
+  (src/grouping_lemmas.stet).
 - Adding `border-box` to any blocks, or taking it away, never changes which margins merge
-  (src/edges.stet).
+  (src/grouping_lemmas.stet).
 - Every block's top and bottom are exactly where the rules in src/placement.stet put them. Those say
   where each gap starts and ends, where empty blocks sit, and when a block is held open. That they
   are CSS's rules is only tested (src/layout.stet).

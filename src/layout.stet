@@ -1,7 +1,8 @@
 // The replacement for the old engine. It goes down the page one group of touching margins at a
 // time.
-import ./edges { Edge, Group }
+import ./edges { Edge }
 import ./gaps
+import ./grouping { Group }
 import ./page { Page, Position }
 import ./placement
 
@@ -13,7 +14,7 @@ pub fn lay_out(page: Page) -> List<Position> {
   spec all_edges = edges.of(page)
   claim placement.is_placed(
     all_edges,
-    edges.groups(all_edges),
+    grouping.groups(all_edges),
     placement.levels_in(all_edges, result),
   )
 
@@ -59,7 +60,7 @@ pub fn lay_out(page: Page) -> List<Position> {
         and edges.belongs(all_edges, page.blocks, top)
       placement.lone_margin_is_kept(
         all_edges,
-        edges.groups(all_edges),
+        grouping.groups(all_edges),
         placement.levels_in(all_edges, result),
         top,
       )
@@ -93,10 +94,10 @@ fn place_edges(page_edges: [Edge]) -> List<Int> {
   proved require edges.is_paired(page_edges) and edges.is_nested(page_edges)
 
   claim result.size == page_edges.size
-  claim placement.is_placed(page_edges, edges.groups(page_edges), result)
+  claim placement.is_placed(page_edges, grouping.groups(page_edges), result)
   claim placement.has_room(page_edges, result)
 
-  groups = edges.groups(page_edges)
+  groups = grouping.groups(page_edges)
   var levels = List<Int>(), y = 0
   for index, group in groups {
     invariant levels.size == if index == 0 { 0 } else { groups[index - 1].to }

@@ -2,8 +2,9 @@
 // edge just one level. They use none of the layout's helpers, so a slip in one can't change them.
 part placement_lemmas
 
-import ./edges { Edge, Group }
+import ./edges { Edge }
 import ./gaps
+import ./grouping { Group }
 import ./page { Block, Position }
 
 // Whether every edge has the level that these rules give it.

@@ -41,7 +41,7 @@ pub proof fn room_is_kept(page_edges: [Edge], group: Group, levels: [Int], start
   require group.to == levels.size <= page_edges.size
   require every at in group.from + 1..group.to { solid(page_edges[at - 1], page_edges[at]) == 0 }
   require every at in group.from + 1..group.to {
-    edges.touch(page_edges[at - 1], page_edges[at], group.from)
+    grouping.touch(page_edges[at - 1], page_edges[at], group.from)
   }
 
   require is_group_placed(page_edges, group, levels, start)

@@ -4,8 +4,9 @@
 // A long page is first cut to three margins, which leaves it no barriers and little to prune. A
 // short page isn't. Either kind then goes through the small steps until none of them changes it.
 import ./comparison { Comparison, Mismatch }
-import ./edges { Edge, Group }
+import ./edges { Edge }
 import ./generate
+import ./grouping { Group }
 import ./page { Block, Flag, Length, Page, Side }
 
 // The cut can lead to a different example, so it's never made on the pages of compare's usual
@@ -56,7 +57,7 @@ fn keep_three_margins(edit best: Mismatch) {
 fn first_wrong_group(page_edges: [Edge], comparison: Comparison) -> Group? {
   at = try first_misplaced(page_edges, comparison)
   inside = if page_edges[at].end is :top { at } else { at - 1 }
-  edges.groups(page_edges).first_where(group => inside < group.to)
+  grouping.groups(page_edges).first_where(group => inside < group.to)
 }
 
 // Returns a page that has nothing but a pixel of the margin at each of the kept edges. The blocks

@@ -2,6 +2,7 @@
 import ./comparison { Comparison }
 import ./edges
 import ./gaps
+import ./grouping
 import ./last_gap { WrongGap }
 import ./page { Page, Position }
 import ./page_file
@@ -82,12 +83,12 @@ spec fn note_on(margins: [i32]) -> [u8] {
 fn gap_notes(page: Page) -> Text {
   // Every group has its note, in order, with the gap that the layout uses.
   spec all_edges = edges.of(page)
-  claim result.bytes == edges.groups(all_edges)
+  claim result.bytes == grouping.groups(all_edges)
     .flat_map(group => note_on(placement.margins(all_edges[group.from..group.to])))
 
   page_edges = edges.of(page)
   var notes = ""
-  for group in edges.groups(page_edges) { notes.add(gap_note(group.margins(page_edges))) }
+  for group in grouping.groups(page_edges) { notes.add(gap_note(group.margins(page_edges))) }
   notes
 }
 
