@@ -24,6 +24,11 @@ pub fn solid_between(above: Edge, below: Edge) -> Int {
   under + over
 }
 
+// The edges pair off into the tops and bottoms of blocks, like brackets.
+pub spec fn is_well_formed(edges: [Edge]) -> Bool {
+  is_paired(edges) and twins_match(edges) and is_nested(edges)
+}
+
 // A block that begins inside another also ends inside it.
 pub spec fn is_nested(edges: [Edge]) -> Bool {
   every at, edge in edges {
@@ -40,7 +45,7 @@ pub spec fn is_paired(edges: [Edge]) -> Bool {
 }
 
 // Twins are the top and then the bottom of the same block.
-pub spec fn twins_match(edges: [Edge]) -> Bool {
+spec fn twins_match(edges: [Edge]) -> Bool {
   every at, edge in edges {
     edge.twin < edges.size
       and edges[edge.twin].block == edge.block
@@ -95,7 +100,7 @@ pub fn of(page: Page) -> List<Edge> {
   claim result.size == 2 * page.blocks.size
   claim has_tops(result, page.blocks)
   claim every at in 0..result.size { belongs(result, page.blocks, at) }
-  claim is_paired(result) and twins_match(result) and is_nested(result)
+  claim is_well_formed(result)
 
   var edges = List<Edge>(), open = List<Size>()
   for owner, block in page.blocks {
@@ -124,8 +129,7 @@ pub fn of(page: Page) -> List<Edge> {
 // A row of tops and bottoms can only be paired off in one way.
 pub proof fn same_twins(a: [Edge], b: [Edge], count: Size) {
   require count <= a.size == b.size
-  require is_paired(a) and twins_match(a) and is_nested(a)
-  require is_paired(b) and twins_match(b) and is_nested(b)
+  require is_well_formed(a) and is_well_formed(b)
   require every at in 0..a.size { a[at].end == b[at].end }
 
   claim every at in 0..count {

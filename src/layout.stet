@@ -90,8 +90,7 @@ pub fn lay_out(page: Page) -> List<Position> {
 
 // Returns each edge's level, which is how far down the page it is.
 fn place_edges(page_edges: [Edge]) -> List<Int> {
-  proved require edges.twins_match(page_edges)
-  proved require edges.is_paired(page_edges) and edges.is_nested(page_edges)
+  proved require edges.is_well_formed(page_edges)
 
   claim result.size == page_edges.size
   claim placement.is_placed(page_edges, grouping.groups(page_edges), result)

@@ -35,9 +35,7 @@ pub spec fn fits(block: Block, content: Int) -> Bool {
 }
 
 pub proof fn room_is_kept(page_edges: [Edge], group: Group, levels: [Int], start: Int) {
-  require edges.is_paired(page_edges)
-    and edges.twins_match(page_edges)
-    and edges.is_nested(page_edges)
+  require edges.is_well_formed(page_edges)
   require group.to == levels.size <= page_edges.size
   require every at in group.from + 1..group.to { solid(page_edges[at - 1], page_edges[at]) == 0 }
   require every at in group.from + 1..group.to {
@@ -63,9 +61,7 @@ pub proof fn room_is_kept(page_edges: [Edge], group: Group, levels: [Int], start
 
 // A top margin that has something solid on both sides is a whole gap by itself.
 pub proof fn lone_margin_is_kept(page_edges: [Edge], groups: [Group], levels: [Int], at: Int) {
-  require edges.is_paired(page_edges)
-    and edges.twins_match(page_edges)
-    and edges.is_nested(page_edges)
+  require edges.is_well_formed(page_edges)
   require not groups.is_empty()
     and groups[0].from == 0
     and groups[groups.size - 1].to == page_edges.size
