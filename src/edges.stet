@@ -19,8 +19,8 @@ pub fn Edge.margin(self) -> i32 {
 
 // The height of what's solid between this edge's margin and the next edge's.
 pub fn solid_between(above: Edge, below: Edge) -> Int {
-  under = if above.end is :top { above.block.top.barrier() + above.block.text } else { 0 }
-  over = if below.end is :bottom { below.block.bottom.barrier() } else { 0 }
+  under = if above.end is :top { above.block.top.thickness() + above.block.text } else { 0 }
+  over = if below.end is :bottom { below.block.bottom.thickness() } else { 0 }
   under + over
 }
 

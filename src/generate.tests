@@ -41,7 +41,7 @@ fn natural_content(page: Page, at: Size) -> Int {
   var blocks = copy page.blocks
   blocks[at] = Block { ..blocks[at], height: none, min_height: 0 }
   position = layout.lay_out(Page { blocks })[at]
-  position.bottom - position.top - blocks[at].top.barrier() - blocks[at].bottom.barrier()
+  position.bottom - position.top - blocks[at].top.thickness() - blocks[at].bottom.thickness()
 }
 
 test "extended pages have heights and minimums that are above and below their content" {

@@ -1,4 +1,5 @@
-// Gathers a page's edges into groups whose margins touch.
+// Gathers a page's edges into groups whose margins touch. A barrier is whatever ends a group: a
+// border, padding, text, the inside of a flow root's edge, or a height that keeps margins apart.
 part grouping_lemmas
 
 import ./edges { Edge }

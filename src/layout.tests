@@ -43,7 +43,7 @@ test "a child that's pulled above its parent doesn't turn it inside out" {
   expect new_spans(blocks) == [(0, 2), (-48, -38), (7, 8)]
 }
 
-fn expect_room_for_barriers(page: Page) {
+fn expect_room_for_frames(page: Page) {
   for at, position in lay_out(page) {
     Block { top, bottom, .. } = page.blocks[at]
     expect position.bottom - position.top
@@ -52,8 +52,8 @@ fn expect_room_for_barriers(page: Page) {
 }
 
 test "no block is shorter than its borders and padding" (sketches: [Sketch], loose: [Block]) {
-  expect_room_for_barriers(page_of(sketches))
-  expect_room_for_barriers(nested(loose))
+  expect_room_for_frames(page_of(sketches))
+  expect_room_for_frames(nested(loose))
 }
 
 fn by_both_versions(page: Page) -> List<List<Position>> {
@@ -68,7 +68,7 @@ test "in both versions, what's measured is as tall as its height, and at least i
     for positions in by_both_versions(page) {
       for at, one in page.blocks {
         whole = positions[at].bottom - positions[at].top
-        frame = one.top.barrier() + one.bottom.barrier()
+        frame = one.top.thickness() + one.bottom.thickness()
         (measured, floor) = if one.is_border_box { (whole, frame) } else { (whole - frame, 0) }
         least = max(floor, one.min_height)
         expect measured >= least
@@ -102,7 +102,7 @@ test "in both versions, what's in a flow root of fixed height moves nothing outs
 fn as_content_box(one: Block) -> Block {
   if not one.is_border_box { return one }
 
-  frame = one.top.barrier() + one.bottom.barrier()
+  frame = one.top.thickness() + one.bottom.thickness()
   Block {
     ..one,
     height: one.height.map(height => u32(max(height - frame, 0))),
@@ -196,7 +196,7 @@ test "it agrees with the CSS model on each shape of four blocks, with each choic
   }
 }
 
-// One of the 96 mixtures of a barrier above, text, a barrier below, heights and a flow root.
+// One of the 96 mixtures of a top border, text, bottom padding, heights and a flow root.
 fn mixed_block(mixture: Int) -> Block {
   heights: [u32?] = [none, 0, 6]
   bits = u32(mixture / 3)

@@ -18,7 +18,7 @@ fn merge(a: i64, b: i64) -> i64 {
     }
 }
 
-fn barrier(side: &Side) -> i64 {
+fn thickness(side: &Side) -> i64 {
     i64::from(side.border) + i64::from(side.padding)
 }
 
@@ -48,7 +48,7 @@ impl Container {
     }
 
     fn open(block: &Block) -> Self {
-        let filled = barrier(&block.top) + i64::from(block.text);
+        let filled = thickness(&block.top) + i64::from(block.text);
         let has_solid = filled > 0 || block.is_flow_root;
         Self { top_margin: block.top.margin.into(), has_solid, filled, pending: 0 }
     }
@@ -69,7 +69,7 @@ impl Container {
     }
 
     fn close(self, block: &Block) -> Measured {
-        let below = barrier(&block.bottom);
+        let below = thickness(&block.bottom);
         let own_margin = block.bottom.margin.into();
         let keeps_margin_in = below > 0 || block.is_flow_root || block.height.is_some();
         let (content_end, bottom_margin) = if keeps_margin_in {
@@ -77,7 +77,7 @@ impl Container {
         } else {
             (self.filled, merge(self.pending, own_margin))
         };
-        let above = barrier(&block.top);
+        let above = thickness(&block.top);
         // A border box's heights take in its borders and padding, and the content has what's left.
         let taken = if block.is_border_box { above + below } else { 0 };
         let content_of = |height: u32| (i64::from(height) - taken).max(0);

@@ -3,7 +3,8 @@
 // The top or the bottom of a block, from the outside in.
 pub data Side { margin: i32 = 0, border: u32 = 0, padding: u32 = 0 }
 
-pub fn Side.barrier(self) -> Int { Int(@border) + @padding }
+// The margin isn't a part of this.
+pub fn Side.thickness(self) -> Int { Int(@border) + @padding }
 
 pub data Block {
   depth: Size = 0,  // The number of blocks that this one is inside.
@@ -21,8 +22,8 @@ pub fn Block.larger_height(self) -> u32 { max(@height else 0, @min_height) }
 // The least that the block can measure from edge to edge. If it has a height, it measures exactly
 // this. No height squeezes its borders and padding.
 pub fn Block.least_span(self) -> Int {
-  barriers = @top.barrier() + @bottom.barrier()
-  if @is_border_box { max(barriers, @larger_height()) } else { barriers + @larger_height() }
+  frame = @top.thickness() + @bottom.thickness()
+  if @is_border_box { max(frame, @larger_height()) } else { frame + @larger_height() }
 }
 
 // Each of a block's lengths, in the order that they're printed.

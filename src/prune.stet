@@ -105,17 +105,18 @@ fn take_small_steps(edit best: Mismatch) {
   }
 }
 
-// If the first misplaced edge is a bottom with a barrier above it, this tries just what's in that
-// block, followed by a bare one. Such an edge only shows a wrong gap while its block isn't held
-// open, which can take everything inside it, but a bare block shows the gap whatever is above.
+// If the first misplaced edge is the bottom of a block whose border, padding or flow-root keeps the
+// gap inside it, this tries just what's in that block, followed by a bare one. Such an edge only
+// shows a wrong gap while its block isn't held open, which can take everything inside it, but a
+// bare block shows the gap whatever is above.
 //
 // Only short pages need this, since the cut takes the barriers out of a long one.
 fn keep_contents_of_misplaced_block(edit best: Mismatch) {
   page_edges = edges.of(best.page())
   at = first_misplaced(page_edges, best.comparison) else return
   outer = page_edges[at]
-  has_barrier = outer.block.bottom.barrier() > 0 or outer.block.is_flow_root
-  if outer.end is :top or not has_barrier { return }
+  keeps_gap_in = outer.block.bottom.thickness() > 0 or outer.block.is_flow_root
+  if outer.end is :top or not keeps_gap_in { return }
 
   blocks = page_edges[outer.twin + 1..at]
     .filter(edge => edge.end is :top)

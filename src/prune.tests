@@ -149,7 +149,7 @@ test "a minimum that hides all but a pixel of a disagreement is pruned away" {
 test "a disagreement that only shows because of border-box is pruned too" {
   contents = [block(bottom: 20, text: 10, depth: 1), block(top: -15, bottom: 12, depth: 1)]
   barrier = each_barrier()
-  min_height = u32(1000 + 21 + barrier.bottom.barrier())
+  min_height = u32(1000 + 21 + barrier.bottom.thickness())
   outer = Block { ..barrier, top: Side { padding: 1000 }, min_height, is_border_box: true }
   expect not disagree([Block { ..outer, is_border_box: false }] + contents)
   expect not disagree([Block { ..outer, top: Side { padding: 999 } }] + contents)
@@ -197,7 +197,7 @@ test "a page that only just disagrees is pruned, wherever that is and whatever i
   outer.height = none  // It would hide the disagreement.
   (depth, height) = (outer.depth + 1, Int(outer.text) + lines.sum(line => Int(line)) + 1)
   minimum = least % height
-  frame = outer.top.barrier() + outer.bottom.barrier()
+  frame = outer.top.thickness() + outer.bottom.thickness()
   outer.min_height = u32(if outer.is_border_box { minimum + frame } else { minimum })
 
   for line in lines {
