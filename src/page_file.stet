@@ -6,13 +6,26 @@ import ./page { Block, Flag, Length, Page, deepest_after }
 
 const indent = "  "
 
+// What may follow "block" on a line. A length takes a value, and a flag doesn't.
+pub type Word = length(Length) | flag(Flag)
+
+// These are in the order that they're printed.
+const all_words: List<Word> =
+  Length.all.map(length => Word.length(length)) + Flag.all.map(flag => Word.flag(flag))
+
+fn Word.spelling(self) -> Str {
+  match self {
+    :length(length) => length.word
+    :flag(flag) => flag.word
+  }
+}
+
 pub type Problem =
   | bad_indent
   | not_a_block
-  | unknown_length(Text)
-  | repeated(Length)
+  | unknown_word(Text)
+  | repeated(Word)
   | bad_number(Length)
-  | repeated_flag(Flag)
   | flag_with_value(Flag)
 
 pub data BadLine { number: Int, problem: Problem }
@@ -21,15 +34,11 @@ pub fn BadLine.message(self) -> Text {
   reason: Text = match @problem {
     :bad_indent => "indent a block by two spaces more than the block that it's inside"
     :not_a_block => "expected the word block"
-    :unknown_length(word) => {
-      known = Length.all.map(length => length.word) + Flag.all.map(flag => flag.word)
-      "{word} isn't one of {known.join(", ")}"
-    }
-    :repeated(length) => "{length.word} is given twice"
+    :unknown_word(name) => "{name} isn't one of {all_words.map(word => word.spelling()).join(", ")}"
+    :repeated(word) => "{word.spelling()} is given twice"
     :bad_number(length) if length is :margin_top | :margin_bottom =>
       "{length.word} needs a whole number from {i32.min_value()} to {i32.max_value()}"
     :bad_number(length) => "{length.word} needs a whole number from 0 to {u32.max_value()}"
-    :repeated_flag(flag) => "{flag.word} is given twice"
     :flag_with_value(flag) => "{flag.word} takes no value"
   }
 
@@ -77,26 +86,26 @@ fn parse_block(line: Str, deepest: Int) -> Block {
     fail Problem.bad_indent
   }
 
-  words = line.words().list()
-  ["block", ..] = words else fail Problem.not_a_block
+  parts = line.words().list()
+  ["block", ..] = parts else fail Problem.not_a_block
 
-  var block = Block { depth }, given = List<Length>()
-  for word in words[1..] {
-    (name, digits) = word.cut('=')
-    if Flag.all.first_where(known => known.word == name) is some(flag) {
-      if digits is not none { fail Problem.flag_with_value(flag) }
-      if block.has_flag(flag) { fail Problem.repeated_flag(flag) }
-      block = block.with_flag(flag, true)
-      continue
+  var block = Block { depth }
+  var given = 0  // A bit for each of all_words, which saves making a list for every line.
+  for part in parts[1..] {
+    (name, value) = part.cut('=')
+    at = all_words.find_where(word => word.spelling() == name) else fail Problem.unknown_word(name)
+    word = all_words[at]
+    if word is :flag(flag) and value is not none { fail Problem.flag_with_value(flag) }
+    if (given & (1 << at)) != 0 { fail Problem.repeated(word) }
+    given |= 1 << at
+
+    block = match word {
+      :flag(flag) => block.with_flag(flag, true)
+      :length(length) => {
+        pixels = value?.to_int() else fail Problem.bad_number(length)
+        block.with_length(length, pixels) else fail Problem.bad_number(length)
+      }
     }
-
-    length =
-      Length.all.first_where(known => known.word == name) else fail Problem.unknown_length(name)
-    if given.has(length) { fail Problem.repeated(length) }
-    given.push(length)
-
-    pixels = digits?.to_int() else fail Problem.bad_number(length)
-    block = block.with_length(length, pixels) else fail Problem.bad_number(length)
   }
 
   block

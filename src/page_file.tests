@@ -29,20 +29,20 @@ test "a wrong indent is refused" {
 
 test "a wrong word is refused" {
   expect parse("\ndiv") fails BadLine { number: 2, problem: :not_a_block }
-  expect parse("block width=3") fails BadLine { problem: :unknown_length("width"), .. }
-  expect parse("block text=0 text=1") fails BadLine { problem: :repeated(:text), .. }
+  expect parse("block width=3") fails BadLine { problem: :unknown_word("width"), .. }
+  expect parse("block text=0 text=1") fails BadLine { problem: :repeated(:length(:text)), .. }
 }
 
 test "the heights and flow-root are printed last, and a height of zero is printed" {
   expect text_for(parse("block flow-root min-height=4294967295 height=0 margin-bottom=1"))
     == "block margin-bottom=1 height=0 min-height=4294967295 flow-root\n"
-  expect parse("block height=0 height=0") fails BadLine { problem: :repeated(:height), .. }
+  expect parse("block height=0 height=0") fails BadLine { problem: :repeated(:length(:height)), .. }
 }
 
 test "a minimum of zero is the same as none, but still can't be given twice" {
   expect text_for(parse("block min-height=0")) == "block\n"
   expect parse("block min-height=0 min-height=1") fails BadLine {
-    problem: :repeated(:min_height),
+    problem: :repeated(:length(:min_height)),
     ..,
   }
 }
@@ -50,7 +50,7 @@ test "a minimum of zero is the same as none, but still can't be given twice" {
 test "flow-root is a bare word, which is given once" {
   expect parse("block flow-root text=1").blocks == [Block { text: 1, is_flow_root: true }]
   expect parse("block flow-root flow-root") fails BadLine {
-    problem: :repeated_flag(:flow_root),
+    problem: :repeated(:flag(:flow_root)),
     ..,
   }
 
