@@ -12,17 +12,14 @@ pub type Comparison {
   claim @new_positions == layout.lay_out(@page)
   claim @old_positions.size == @page.blocks.size and @new_positions.size == @page.blocks.size
 
-pub fn Comparison.of(page: Page) -> Comparison {
+pub fn Comparison.of(take page: Page) -> Comparison {
   claim result.page == page
   claim last OldEngine.lay_out(blocks) returned positions
     and blocks == page.blocks
     and positions == result.old_positions
 
-  Comparison {
-    page,
-    old_positions: OldEngine.lay_out(page.blocks),
-    new_positions: layout.lay_out(page),
-  }
+  (old_positions, new_positions) = (OldEngine.lay_out(page.blocks), layout.lay_out(page))
+  Comparison { page, old_positions, new_positions }
 }
 
 pub fn Comparison.is_mismatch(self) -> Bool { @old_positions != @new_positions }
@@ -31,7 +28,7 @@ pub fn Comparison.is_mismatch(self) -> Bool { @old_positions != @new_positions }
 pub type Mismatch { pub readonly comparison: Comparison }
   claim @comparison.old_positions != @comparison.new_positions
 
-pub fn Mismatch.find(page: Page) -> Mismatch? {
+pub fn Mismatch.find(take page: Page) -> Mismatch? {
   claim if result is some(mismatch) { mismatch.comparison.page == page }
 
   // No disagreement is missed.

@@ -97,7 +97,7 @@ fn run_generate(number: Count, options: Generate) -> Text {
   page_file.text_for(page)
 }
 
-fn run_layout(page: Page) -> Text {
+fn run_layout(take page: Page) -> Text {
   proved require not page.blocks.is_empty()
 
   // What's shown is this page, then the note on its last gap if that's wrong, and then the verdict
@@ -118,7 +118,7 @@ fn run_layout(page: Page) -> Text {
   report.annotated(comparison) + note + report.verdict(comparison)
 }
 
-fn run_prune(page: Page) -> Text {
+fn run_prune(take page: Page) -> Text {
   // What's shown was pruned from this page, and still disagrees.
   claim if succeeds {
     last prune.prune(found) returned pruned
